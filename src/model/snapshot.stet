@@ -1,0 +1,28 @@
+// The vintages and biases that are in force at one revision, and how a change alters them.
+pub module
+
+import ./records { BiasKey, Biases, Change, Name, Vintage }
+
+pub type Snapshot {
+  pub readonly vintages: Map<Name, Vintage> = Map(),
+  pub readonly biases: Biases = Map(),
+}
+
+pub fn Snapshot.empty() -> Snapshot { Snapshot {} }
+
+// A vintage takes the place of the whole of any earlier one with its name. Biases are merged.
+pub fn Snapshot.apply(edit self, change: Change) {
+  match change {
+    :vintage(vintage) => @vintages[vintage.name] = vintage
+    :biases(revised) => merge(edit @biases, revised)
+  }
+}
+
+fn merge(edit biases: Biases, revised: Biases) {
+  // Each source and transect has the revised bias if there is one, and otherwise its prior one.
+  claim every key: BiasKey {
+    biases.get(key) == if revised.has(key) { revised.get(key) } else { (old biases).get(key) }
+  }
+
+  for key, bias in revised { biases[key] = bias }
+}
