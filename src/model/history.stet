@@ -1,0 +1,69 @@
+// Every revision so far. Revision r is the rth change, and revision 0 is the empty start.
+pub module
+
+import ./records { BiasKey, BiasMeters, Change, Name, Vintage }
+import ./snapshot { Snapshot }
+
+pub type History { pub readonly changes: List<Change> = [] }
+  // A revision is never changed or removed.
+  claim every method { is_prefix(old @changes, @changes) }
+
+pub fn History.empty() -> History { History {} }
+
+pub fn History.latest(self) -> Size { @changes.size }
+
+pub fn History.add(edit self, take change: Change) {
+  claim identical(@changes, old @changes + [old change])
+
+  @changes.push(change)
+}
+
+// Returns none if there's no such revision yet.
+pub fn History.as_of(self, revision: Size) -> Snapshot? {
+  claim (result is not none) == (revision <= @changes.size)
+  claim if result is some(snapshot) { is_state_after(snapshot, @changes[..revision]) }
+
+  if revision > @latest() { return none }
+  var snapshot = Snapshot.empty()
+  for done in 0..revision {
+    invariant is_state_after(snapshot, @changes[..done])
+
+    snapshot.apply(@changes[done])
+  }
+
+  snapshot
+}
+
+spec fn is_prefix(earlier: [Change], later: [Change]) -> Bool {
+  earlier.size <= later.size and identical(later[..earlier.size], earlier)
+}
+
+// The snapshot has the last version of each vintage and bias that these changes record, and no
+// more.
+spec fn is_state_after(snapshot: Snapshot, changes: [Change]) -> Bool {
+  (every name: Name {
+    identical(snapshot.vintages.get(name), last_vintage(changes, name))
+  }) and (every key: BiasKey { snapshot.biases.get(key) == last_bias(changes, key) })
+}
+
+spec fn last_vintage(changes: [Change], name: Name) -> Vintage? {
+  change = try changes.last()
+  if change is :vintage(vintage) and vintage.name == name { return vintage }
+  last_vintage(changes[..changes.size - 1], name)
+}
+
+spec fn last_bias(changes: [Change], key: BiasKey) -> BiasMeters? {
+  change = try changes.last()
+  if change is :biases(biases) and biases.has(key) { return biases.get(key) }
+  last_bias(changes[..changes.size - 1], key)
+}
+
+// What was published as of a revision can be reproduced, whatever has been recorded since.
+pub proof fn the_past_is_fixed(then: History, now: History, revision: Size) {
+  require is_prefix(then.changes, now.changes), revision <= then.changes.size
+
+  claim then.as_of(revision) is some(was)
+    and now.as_of(revision) is some(still)
+    and (every name: Name { identical(was.vintages.get(name), still.vintages.get(name)) })
+    and (every key: BiasKey { was.biases.get(key) == still.biases.get(key) })
+}
