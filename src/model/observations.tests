@@ -1,0 +1,25 @@
+import ./samples { vintage }
+
+// The vintages are out of order, and two share a year.
+fn mapped() -> Snapshot {
+  var snapshot = Snapshot.empty()
+  snapshot.apply(vintage("spring", "photo", 1978, [("1", 10)]))
+  snapshot.apply(vintage("recent", "survey", 2010, [("1", 4)]))
+  snapshot.apply(vintage("old", "chart", 1934, [("1", 30)]))
+  snapshot.apply(vintage("fall", "photo", 1978, [("1", 9)]))
+  snapshot
+}
+
+fn vintages_in(year: Year) -> Text {
+  snapshot = mapped()
+  observations = all_in(snapshot)
+  standing_in(observations, year).map(seen => seen.vintage).join(" ")
+}
+
+test "a transect stands where it was last mapped" {
+  expect vintages_in(1933) == ""
+  expect vintages_in(1934) == "old"
+  expect vintages_in(1977) == "old"
+  expect vintages_in(1978) == "spring fall"
+  expect vintages_in(Int.max_value()) == "recent"
+}
