@@ -6,3 +6,6 @@ limits src/main.stet
 
 // The records and how revisions change them. It has no grants, so it only computes.
 folder src/model restricted
+
+// The only layer that can make a datum position. It has no grants either.
+folder src/correction restricted

@@ -14,6 +14,7 @@ pub type Observation {
   pub readonly year: Year,
   pub readonly proxy: ProxyMeters,
 }
+  claim not @transect.is_empty() and not @source.is_empty()  // They're borrowed from Names.
 
 // Returns every position of every vintage.
 pub fn all_in(snapshot: Snapshot) -> List<Observation> {
