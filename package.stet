@@ -9,3 +9,6 @@ folder src/model restricted
 
 // The only layer that can make a datum position. It has no grants either.
 folder src/correction restricted
+
+// The files. It's trusted because the write-ahead log needs that.
+folder src/storage trusted

@@ -34,6 +34,10 @@ pub fn History.as_of(self, revision: Size) -> Snapshot? {
   snapshot
 }
 
+pub fn History.current(self) -> Snapshot {
+  @as_of(@latest()) else panic("the latest revision exists")
+}
+
 spec fn is_prefix(earlier: [Change], later: [Change]) -> Bool {
   earlier.size <= later.size and identical(later[..earlier.size], earlier)
 }

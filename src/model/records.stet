@@ -1,6 +1,8 @@
 // What an analyst records: vintages of raw proxy positions, and the biases that correct them.
 pub module
 
+import bytes { Bytes }
+
 // The name of a vintage, a source, a proxy line or a transect.
 pub type Name = Text where not it.is_empty(), "can't be blank"
 
@@ -27,3 +29,9 @@ pub type Biases = Map<BiasKey, BiasMeters>
 
 // What one revision records.
 pub type Change = vintage(Vintage) | biases(Biases)
+
+pub Change is Bytes { is_saved = true }
+
+pub proof fn a_change_reads_back(change: Change) {
+  claim bytes.try_decode<Change>(bytes.encode(change)) == change
+}

@@ -18,6 +18,19 @@ pub fn Snapshot.apply(edit self, change: Change) {
   }
 }
 
+// Returns whether the change is in force already, so that applying it would alter nothing.
+pub fn Snapshot.has(self, change: Change) -> Bool {
+  claim result == match change {
+    :vintage(vintage) => @vintages.get(vintage.name) == vintage
+    :biases(revised) => every key, bias in revised { @biases.get(key) == bias }
+  }
+
+  match change {
+    :vintage(vintage) => @vintages.get(vintage.name) is some(current) and current == vintage
+    :biases(revised) => revised.all((key, bias) => @biases.get(key) == bias)
+  }
+}
+
 fn merge(edit biases: Biases, revised: Biases) {
   // Each source and transect has the revised bias if there is one, and otherwise its prior one.
   claim every key: BiasKey {

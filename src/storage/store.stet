@@ -1,0 +1,102 @@
+// Keeps the history in a folder, as a write-ahead log with one record for each revision.
+//
+// A record is written whole or not at all, so a revision is too. The log is never checkpointed,
+// since any past revision may be asked for.
+pub module
+
+import bytes
+import error
+import io
+import tasks
+import model/history { History }
+import model/records { Change }
+import server/wal
+
+const log_name = "revisions"
+
+// The revision that a change is in force at. It isn't new if the store had the change already.
+pub data Receipt { revision: Size, is_new: Bool }
+
+pub type Problem =
+  | no_revisions
+  | damaged(error.Error)
+  | unavailable(Text)  // The files couldn't be used, and nothing was recorded.
+  | unconfirmed        // The revision was written, but the disk didn't confirm it.
+
+// Reads every revision, and changes nothing.
+pub fn read(folder: Path) -> History {
+  var history = History.empty()
+  {
+    _lock = io.lock("{folder}/", shared: true)
+
+    // A writer that was killed may have left a record that isn't on disk yet. If a query saw it and
+    // then the power failed, its revision number would go to some other change.
+    io.sync_tree(folder)
+    wal.read(folder, log_name, record => replay(edit history, record))
+  } catch e {
+    fail match e {
+      io.Error { reason: :missing, .. } | error.Error { cause: :missing, .. } =>
+        Problem.no_revisions
+      io.Error(failure) => Problem.unavailable("{failure}")
+      error.Error(failure) => problem_with_log(failure)
+    }
+  }
+
+  if history.latest() == 0 { fail Problem.no_revisions }
+  history
+}
+
+// Records the change as the next revision, and returns once that's on disk. It creates the store if
+// there is none. Repeating a change records nothing, so it's safe to try again after a crash.
+pub fn record(folder: Path, take change: Change) -> Receipt {
+  // Nothing is acknowledged unless the disk has confirmed it.
+  claim if succeeds { last wal.wait_synced returned true }
+  claim wal.write.calls.size <= 1
+
+  _lock = create_and_lock(folder) catch e { fail Problem.unavailable("{e}") }
+  var history = History.empty()
+  var log = wal.open(folder, log_name, record => replay(edit history, record)) catch e {
+    fail problem_with_log(e)
+  }
+
+  log.disable_checkpoints()
+  with wal.Wal = edit log {
+    // The writer closes the log when it's canceled, and notes its length. A BlockingLog doesn't, so
+    // it would take damage to the last revision for a torn write, and use that number again.
+    tasks.cancel_when(
+      () => append(edit history, change),
+      () => wal.run_writer(_ => false, _ => false),
+    )
+  }
+}
+
+fn append(edit history: History, take change: Change) -> Receipt {
+  is_new = not history.current().has(change)
+  if is_new {
+    _ = wal.write(bytes.encode(change)) catch e { fail Problem.unavailable("{e}") }
+    history.add(change)
+  }
+
+  // A repeat waits too, since the run that wrote the change may have died before its sync.
+  if not wal.wait_synced(wal.last_seq()) { fail Problem.unconfirmed }
+  Receipt { revision: history.latest(), is_new }
+}
+
+fn create_and_lock(folder: Path) -> io.Lock {
+  io.make_folders(folder)
+  io.lock("{folder}/")
+}
+
+fn replay(edit history: History, record: [u8]) -> Bool {
+  change = bytes.try_decode<Change>(record) else return false
+  history.add(change)
+  true
+}
+
+fn problem_with_log(failure: error.Error) -> Problem {
+  if failure.cause is :damaged {
+    :damaged(failure)
+  } else {
+    :unavailable(failure.operator_message())
+  }
+}
