@@ -3,6 +3,7 @@ stet 55 sha384:26ddffcae810c9e652173bd82c143449b901fbec22662ef3d37be99e9c436ea6b
 // All that this program may access. If its code needs more, stet check says what to add.
 limits src/main.stet
   may read args
+  may edit $1
 
 // The records and how revisions change them. It has no grants, so it only computes.
 folder src/model restricted
@@ -12,3 +13,6 @@ folder src/correction restricted
 
 // The files. It's trusted because the write-ahead log needs that.
 folder src/storage trusted
+
+// The command line, and the CSV that goes in and out.
+folder src/command trusted

@@ -1,0 +1,91 @@
+// The command line: its subcommands, its messages and its exit codes.
+pub module
+
+import cli
+import io
+import system
+import model/history { History }
+import model/records { Change, Vintage, Year }
+import storage/store
+import ./input
+import ./reports
+
+// Keeps shoreline vintages and their biases, and answers as of any revision.
+pub data Options {
+  store: cli.File,  // the store's folder, which the first revision creates
+  command: Command,
+}
+
+pub type Command =
+  | load(vintage: Label, file: cli.File, Survey)  // add or replace a vintage (transect,proxy_m)
+  | revisions                                     // list the revisions
+
+pub data Survey {
+  source: Label,  // the source that mapped it, which its biases name
+  line: Label,    // the proxy line that the source marks, such as wet-dry
+  year: Year,     // the year that it was mapped
+}
+
+// CSV cells are trimmed, so a name with a space at its end could never be matched by one.
+pub type Label = Text
+  where not it.is_empty() and it == it.trim(), "can't be blank, or begin or end with a space"
+
+pub Options is cli.Cli { store as "STORE", command as "COMMAND" }
+
+pub Survey is cli.Cli {
+  source as "--source NAME", line as "--line NAME", year as "--year YEAR"
+}
+
+pub type Failure =
+  | refused(Text)  // The request or its input is wrong.
+  | trouble(Text)  // The store or the output couldn't be used.
+
+pub fn run(options: Options) {
+  folder = options.store.path()
+  match options.command {
+    :load(name, file, survey) => {
+      positions = read_csv(file, input.positions)
+      Survey { source, line, year } = survey
+      record(folder, :vintage(Vintage { name, source, line, year, positions }))
+    }
+    :revisions => print(add => reports.revisions(read_history(folder), add))
+  }
+}
+
+// Prints the failure, and returns its exit code. A wrong command line has the code 2.
+pub fn report(failure: Failure) -> u8 {
+  match failure {
+    :refused(message) => io.report(1, "shoreline: {system.unquoted_line(message)}")
+    :trouble(message) => io.report(3, "shoreline: {system.unquoted_line(message)}")
+  }
+}
+
+fn read_csv<T: Owned>(file: cli.File, parse: fn(Str) -> T fails input.Invalid) -> T {
+  text = io.read_text(file.path()) catch e { fail Failure.refused(e.unquoted()) }
+  parse(text) catch e { fail Failure.refused("{file.text()}: {e.message}") }
+}
+
+fn record(folder: Path, take change: Change) {
+  receipt = store.record(folder, change) catch problem { fail explain(problem) }
+  Console.print(
+    "{if receipt.is_new { "recorded" } else { "unchanged at" }} revision {receipt.revision}"
+  )
+}
+
+fn read_history(folder: Path) -> History {
+  store.read(folder) catch problem { fail explain(problem) }
+}
+
+fn print(write: fn(fn([u8]) fails io.Error) fails io.Error | Failure) {
+  io.with_stdout(write) catch io.Error(e) { fail Failure.trouble("the output is incomplete: {e}") }
+}
+
+fn explain(problem: store.Problem) -> Failure {
+  match problem {
+    :no_revisions => :refused("nothing has been recorded in that store")
+    :damaged(cause) => :trouble("the store is damaged: {cause.operator_message()}")
+    :unavailable(cause) => :trouble("can't use the store: {cause}")
+    :unconfirmed =>
+      :trouble("the disk didn't confirm the revision, so it may not last; run the command again")
+  }
+}
