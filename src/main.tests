@@ -2,9 +2,11 @@
 import server/scenarios { CommandResult, read_file, run_command, write_file }
 
 fn with_tool(scene: fn()) {
-  files: [(Str, [u8]); 2] = [
+  files: [(Str, [u8]); 4] = [
     ("chart.csv", "transect,proxy_m\n1,130\n2,140.5\n"),
     ("photo.csv", "transect,proxy_m\n10,90\n2,120.25\n1,110\n"),
+    ("first.csv", "source,transect,bias_m\nphoto,10,4\nphoto,2,5\nchart,1,12\n"),
+    ("second.csv", "source,transect,bias_m\nphoto,2,-1.5\nphoto,1,3\n"),
   ]
   scenarios.run(main, autostart: false, files: files, scene)
 }
@@ -67,6 +69,40 @@ test "a vintage with one bad row records nothing" with scenarios {
     write_file("chart.csv", contents)
     expect run_command(load_chart) == refusal("chart.csv: {message}")
     expect run_command("store revisions") == refusal("nothing has been recorded in that store")
+  })
+}
+
+test "biases are merged, and can be listed as of any revision" with scenarios {
+  with_tool(() => {
+    expect output_of("store revise-biases first.csv") == "recorded revision 1\n"
+    expect output_of("store revise-biases second.csv") == "recorded revision 2\n"
+    expect output_of("store revise-biases second.csv") == "unchanged at revision 2\n"
+    expect output_of("store biases") == """
+      as_of,source,transect,bias_m
+      2,chart,1,12.000
+      2,photo,1,3.000
+      2,photo,2,-1.500
+      2,photo,10,4.000
+
+      """
+    expect output_of("store biases --as-of 1") == """
+      as_of,source,transect,bias_m
+      1,chart,1,12.000
+      1,photo,2,5.000
+      1,photo,10,4.000
+
+      """
+    expect output_of("store biases --as-of 0") == "as_of,source,transect,bias_m\n"
+    expect run_command("store biases --as-of 3")
+      == refusal("there's no revision 3; the latest is 2")
+  })
+}
+
+test "a list with two biases for one source and transect is refused" with scenarios {
+  with_tool(() => {
+    write_file("twice.csv", "source,transect,bias_m\nphoto,1,4\nchart,1,4\nphoto, 1 ,5\n")
+    expect run_command("store revise-biases twice.csv")
+      == refusal("twice.csv: source photo has more than one bias on transect 1")
   })
 }
 

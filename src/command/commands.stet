@@ -5,7 +5,8 @@ import cli
 import io
 import system
 import model/history { History }
-import model/records { Change, Vintage, Year }
+import model/records { Change, Revision, Vintage, Year }
+import model/snapshot { Snapshot }
 import storage/store
 import ./input
 import ./reports
@@ -18,12 +19,18 @@ pub data Options {
 
 pub type Command =
   | load(vintage: Label, file: cli.File, Survey)  // add or replace a vintage (transect,proxy_m)
+  | revise_biases(file: cli.File)                 // merge in biases (source,transect,bias_m)
+  | biases(When)                                  // list the biases in force
   | revisions                                     // list the revisions
 
 pub data Survey {
   source: Label,  // the source that mapped it, which its biases name
   line: Label,    // the proxy line that the source marks, such as wet-dry
   year: Year,     // the year that it was mapped
+}
+
+pub data When {
+  as_of: Revision?,  // answer as of this revision, and not the latest
 }
 
 // CSV cells are trimmed, so a name with a space at its end could never be matched by one.
@@ -36,6 +43,8 @@ pub Survey is cli.Cli {
   source as "--source NAME", line as "--line NAME", year as "--year YEAR"
 }
 
+pub When is cli.Cli { as_of as "--as-of REVISION" }
+
 pub type Failure =
   | refused(Text)  // The request or its input is wrong.
   | trouble(Text)  // The store or the output couldn't be used.
@@ -47,6 +56,11 @@ pub fn run(options: Options) {
       positions = read_csv(file, input.positions)
       Survey { source, line, year } = survey
       record(folder, :vintage(Vintage { name, source, line, year, positions }))
+    }
+    :revise_biases(file) => record(folder, :biases(read_csv(file, input.biases)))
+    :biases(when) => {
+      (revision, snapshot) = read_snapshot(folder, when.as_of)
+      print(add => reports.biases(revision, snapshot.biases, add))
     }
     :revisions => print(add => reports.revisions(read_history(folder), add))
   }
@@ -74,6 +88,15 @@ fn record(folder: Path, take change: Change) {
 
 fn read_history(folder: Path) -> History {
   store.read(folder) catch problem { fail explain(problem) }
+}
+
+// Returns the revision that was asked for, or else the latest, and the state at it.
+fn read_snapshot(folder: Path, as_of: Revision?) -> (Revision, Snapshot) {
+  history = read_history(folder)
+  revision = as_of else history.latest()
+  snapshot = history.as_of(revision)
+    else fail Failure.refused("there's no revision {revision}; the latest is {history.latest()}")
+  (revision, snapshot)
 }
 
 fn print(write: fn(fn([u8]) fails io.Error) fails io.Error | Failure) {

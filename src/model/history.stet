@@ -1,7 +1,7 @@
 // Every revision so far. Revision r is the rth change, and revision 0 is the empty start.
 pub module
 
-import ./records { BiasKey, BiasMeters, Change, Name, Vintage }
+import ./records { BiasKey, BiasMeters, Change, Name, Revision, Vintage }
 import ./snapshot { Snapshot }
 
 pub type History { pub readonly changes: List<Change> = [] }
@@ -19,7 +19,7 @@ pub fn History.add(edit self, take change: Change) {
 }
 
 // Returns none if there's no such revision yet.
-pub fn History.as_of(self, revision: Size) -> Snapshot? {
+pub fn History.as_of(self, revision: Revision) -> Snapshot? {
   claim (result is not none) == (revision <= @changes.size)
   claim if result is some(snapshot) { is_state_after(snapshot, @changes[..revision]) }
 
@@ -63,7 +63,7 @@ spec fn last_bias(changes: [Change], key: BiasKey) -> BiasMeters? {
 }
 
 // What was published as of a revision can be reproduced, whatever has been recorded since.
-pub proof fn the_past_is_fixed(then: History, now: History, revision: Size) {
+pub proof fn the_past_is_fixed(then: History, now: History, revision: Revision) {
   require is_prefix(then.changes, now.changes), revision <= then.changes.size
 
   claim then.as_of(revision) is some(was)

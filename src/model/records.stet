@@ -7,6 +7,7 @@ import bytes { Bytes }
 pub type Name = Text where not it.is_empty(), "can't be blank"
 
 pub type Year = Int
+pub type Revision = Int where it >= 0
 
 // Distances are exact to the millimeter. Each kind has its own type, so that one can't be passed as
 // another. The bound is far beyond any shoreline, and is there so that a correction can't overflow.
