@@ -106,6 +106,67 @@ test "a list with two biases for one source and transect is refused" with scenar
   })
 }
 
+const header = "as_of,transect,status,year,vintage,source,line,proxy_m,bias_m,datum_m"
+
+fn record_four_revisions() {
+  _ = output_of(load_chart)
+  _ = output_of(load_photo)
+  _ = output_of("store revise-biases first.csv")
+  _ = output_of("store revise-biases second.csv")
+}
+
+test "positions are corrected by the newest bias alone" with scenarios {
+  with_tool(() => {
+    record_four_revisions()
+    expect output_of("store positions") == """
+      {header}
+      4,1,corrected,1934,t-1934,chart,high-water,130.000,12.000,142.000
+      4,1,corrected,1978,air-1978,photo,wet-dry,110.000,3.000,113.000
+      4,2,uncorrected,1934,t-1934,chart,high-water,140.500,,
+      4,2,corrected,1978,air-1978,photo,wet-dry,120.250,-1.500,118.750
+      4,10,corrected,1978,air-1978,photo,wet-dry,90.000,4.000,94.000
+
+      """
+  })
+}
+
+test "a year and a revision choose what's seen" with scenarios {
+  with_tool(() => {
+    record_four_revisions()
+    expect output_of("store positions --year 1980 --as-of 3") == """
+      {header}
+      3,1,uncorrected,1978,air-1978,photo,wet-dry,110.000,,
+      3,2,corrected,1978,air-1978,photo,wet-dry,120.250,5.000,125.250
+      3,10,corrected,1978,air-1978,photo,wet-dry,90.000,4.000,94.000
+
+      """
+    expect output_of("store positions --year 1977 --as-of 2") == """
+      {header}
+      2,1,uncorrected,1934,t-1934,chart,high-water,130.000,,
+      2,2,uncorrected,1934,t-1934,chart,high-water,140.500,,
+      2,10,unmapped,,,,,,,
+
+      """
+  })
+}
+
+test "loading the corrected output again doesn't apply a bias twice" with scenarios {
+  with_tool(() => {
+    record_four_revisions()
+    write_file("photo.csv", output_of("store positions --year 1978"))
+    expect output_of(load_photo) == "unchanged at revision 4\n"
+  })
+}
+
+test "a name with a comma or a quote is written as it was read" with scenarios {
+  with_tool(() => {
+    write_file("chart.csv", "\u{feff}transect,proxy_m\r\n\"Ré, \"\"N\"\"\",-3\r\n")
+    _ = output_of(load_chart)
+    expect output_of("store positions")
+      == "{header}\n1,\"Ré, \"\"N\"\"\",uncorrected,1934,t-1934,chart,high-water,-3.000,,\n"
+  })
+}
+
 test "a wrong command line exits with 2" with scenarios {
   with_tool(() => {
     expect run_command("store load a chart.csv --source chart --year 1934").exit_code == 2

@@ -4,6 +4,7 @@ pub module
 import cli
 import io
 import system
+import correction/query
 import model/history { History }
 import model/records { Change, Revision, Vintage, Year }
 import model/snapshot { Snapshot }
@@ -20,6 +21,7 @@ pub data Options {
 pub type Command =
   | load(vintage: Label, file: cli.File, Survey)  // add or replace a vintage (transect,proxy_m)
   | revise_biases(file: cli.File)                 // merge in biases (source,transect,bias_m)
+  | positions(Question)                           // list where each transect stood
   | biases(When)                                  // list the biases in force
   | revisions                                     // list the revisions
 
@@ -27,6 +29,11 @@ pub data Survey {
   source: Label,  // the source that mapped it, which its biases name
   line: Label,    // the proxy line that the source marks, such as wet-dry
   year: Year,     // the year that it was mapped
+}
+
+pub data Question {
+  year: Year?,       // list only each transect's latest position in or before this year
+  as_of: Revision?,  // answer as of this revision, and not the latest
 }
 
 pub data When {
@@ -43,6 +50,7 @@ pub Survey is cli.Cli {
   source as "--source NAME", line as "--line NAME", year as "--year YEAR"
 }
 
+pub Question is cli.Cli { year as "--year YEAR", as_of as "--as-of REVISION" }
 pub When is cli.Cli { as_of as "--as-of REVISION" }
 
 pub type Failure =
@@ -58,6 +66,10 @@ pub fn run(options: Options) {
       record(folder, :vintage(Vintage { name, source, line, year, positions }))
     }
     :revise_biases(file) => record(folder, :biases(read_csv(file, input.biases)))
+    :positions(question) => {
+      (revision, snapshot) = read_snapshot(folder, question.as_of)
+      print(add => reports.positions(revision, query.positions(snapshot, question.year), add))
+    }
     :biases(when) => {
       (revision, snapshot) = read_snapshot(folder, when.as_of)
       print(add => reports.biases(revision, snapshot.biases, add))

@@ -1,6 +1,7 @@
 // Writes answers as CSV, a row at a time.
 import csv
 import io
+import correction/datum { Position }
 import model/history { History }
 import model/records { Biases, Revision }
 import ./order
@@ -31,6 +32,45 @@ internal fn biases(as_of: Revision, in_force: Biases, add: fn([u8]) fails io.Err
   ) {
     add(row(["{as_of}", key.source, key.transect, in_force[key].text()]))
   }
+}
+
+internal fn positions(
+  as_of: Revision,
+  by_transect: Map<Str, List<Position>>,
+  add: fn([u8]) fails io.Error,
+) {
+  add("as_of,transect,status,year,vintage,source,line,proxy_m,bias_m,datum_m\n")
+  for transect in order.sorted(by_transect.keys(), order.key) {
+    found = by_transect[transect]
+    if found.is_empty() {
+      add(row(["{as_of}", transect, "unmapped", "", "", "", "", "", "", ""]))
+    }
+
+    for position in found.sorted_by(it => (it.observed.year, it.observed.vintage)) {
+      add(position_row(as_of, position))
+    }
+  }
+}
+
+fn position_row(as_of: Revision, position: Position) -> Text {
+  seen = position.observed
+  (status, bias, datum): (Str, Text, Text) = match position.correction {
+    some(applied) => ("corrected", applied.bias.text(), applied.datum_text())
+    none => ("uncorrected", "", "")
+  }
+
+  row([
+    "{as_of}",
+    seen.transect,
+    status,
+    "{seen.year}",
+    seen.vintage,
+    seen.source,
+    seen.line,
+    seen.proxy.text(),
+    bias,
+    datum,
+  ])
 }
 
 fn row(cells: [Text]) -> Text {
