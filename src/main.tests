@@ -167,6 +167,22 @@ test "a name with a comma or a quote is written as it was read" with scenarios {
   })
 }
 
+test "a source marks one line, so its bias isn't applied to another" with scenarios {
+  with_tool(() => {
+    load_dune = "store load dune chart.csv --source photo --line vegetation --year 1990"
+    _ = output_of(load_photo)
+    expect run_command(load_dune) == refusal(
+      "source photo marks the wet-dry line in air-1978; give another line its own source"
+    )
+
+    // A mistaken line can be mended, and a vintage can be taken back by emptying it.
+    expect output_of(load_photo.replace("wet-dry", "swash")) == "recorded revision 2\n"
+    write_file("photo.csv", "transect,proxy_m\n")
+    expect output_of(load_photo) == "recorded revision 3\n"
+    expect output_of(load_dune) == "recorded revision 4\n"
+  })
+}
+
 test "a wrong command line exits with 2" with scenarios {
   with_tool(() => {
     expect run_command("store load a chart.csv --source chart --year 1934").exit_code == 2

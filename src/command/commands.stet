@@ -118,6 +118,9 @@ fn print(write: fn(fn([u8]) fails io.Error) fails io.Error | Failure) {
 fn explain(problem: store.Problem) -> Failure {
   match problem {
     :no_revisions => :refused("nothing has been recorded in that store")
+    :other_line(source, line, vintage) => :refused(
+      "source {source} marks the {line} line in {vintage}; give another line its own source"
+    )
     :damaged(cause) => :trouble("the store is damaged: {cause.operator_message()}")
     :unavailable(cause) => :trouble("can't use the store: {cause}")
     :unconfirmed =>

@@ -31,6 +31,19 @@ pub fn Snapshot.has(self, change: Change) -> Bool {
   }
 }
 
+// Returns a vintage that says this one's source marks some other line. A bias belongs to a source,
+// so it can be right for only one line. A vintage with no positions doesn't count, so that one can
+// be emptied to take it back.
+pub fn Snapshot.conflict_with(self, vintage: Vintage) -> Vintage? {
+  if vintage.positions.is_empty() { return none }
+  for name, other in @vintages {
+    stays = name != vintage.name and not other.positions.is_empty()
+    if stays and other.source == vintage.source and other.line != vintage.line { return other }
+  }
+
+  none
+}
+
 fn merge(edit biases: Biases, revised: Biases) {
   // Each source and transect has the revised bias if there is one, and otherwise its prior one.
   claim every key: BiasKey {

@@ -9,7 +9,7 @@ import error
 import io
 import tasks
 import model/history { History }
-import model/records { Change }
+import model/records { Change, Name }
 import server/wal
 
 const log_name = "revisions"
@@ -19,6 +19,7 @@ pub data Receipt { revision: Size, is_new: Bool }
 
 pub type Problem =
   | no_revisions
+  | other_line(source: Name, line: Name, vintage: Name)  // The source marks that line already.
   | damaged(error.Error)
   | unavailable(Text)  // The files couldn't be used, and nothing was recorded.
   | unconfirmed        // The revision was written, but the disk didn't confirm it.
@@ -71,7 +72,12 @@ pub fn record(folder: Path, take change: Change) -> Receipt {
 }
 
 fn append(edit history: History, take change: Change) -> Receipt {
-  is_new = not history.current().has(change)
+  current = history.current()
+  if change is :vintage(vintage) and current.conflict_with(vintage) is some(other) {
+    fail Problem.other_line(other.source, other.line, other.name)
+  }
+
+  is_new = not current.has(change)
   if is_new {
     _ = wal.write(bytes.encode(change)) catch e { fail Problem.unavailable("{e}") }
     history.add(change)
