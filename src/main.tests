@@ -1,5 +1,7 @@
 // These tests run the real main on a simulated machine.
-import server/scenarios { CommandResult, read_file, run_command, write_file }
+import server/scenarios {
+  CommandResult, check_all_or_nothing, check_concurrent, run_command, write_file,
+}
 
 fn with_tool(scene: fn()) {
   files: [(Str, [u8]); 4] = [
@@ -187,5 +189,61 @@ test "a wrong command line exits with 2" with scenarios {
   with_tool(() => {
     expect run_command("store load a chart.csv --source chart --year 1934").exit_code == 2
     expect run_command("store load a chart.csv --source 'x ' --line wet --year 1934").exit_code == 2
+  })
+}
+
+const reads: List<Text> = ["store revisions", "store positions"]
+
+// The log notes its length here as it closes. The note holds no data, and if the disk fails just
+// then, it's left missing or out of date.
+const length_note: List<Text> = ["store/revisions.end"]
+
+test "whatever fails, a revision is recorded whole or not at all" with scenarios {
+  set_time_limit(120s)
+  command = each(load_photo, "store revise-biases second.csv")
+  with_tool(() => {
+    _ = output_of(load_chart)
+    _ = output_of("store revise-biases first.csv")
+    check_all_or_nothing(command, reads: reads, ignored_files: length_note)
+  })
+}
+
+test "whatever fails, a new store has its first revision or none" with scenarios {
+  set_time_limit(120s)
+  with_tool(() => check_all_or_nothing(load_chart, reads: reads, ignored_files: length_note))
+}
+
+table Concurrent | arguments: Str {
+  load           | load_photo
+  revise         | "store revise-biases first.csv"
+  query          | "store positions"
+}
+
+test "two commands at once act as if one ran after the other" with scenarios {
+  set_time_limit(120s)
+  (first, second) = (each(Concurrent.all), each(Concurrent.all))
+  has_store = each(false, true)
+  with_tool(() => {
+    if has_store { _ = output_of(load_chart) }
+    check_concurrent(first.arguments, second.arguments, reads: reads)
+  })
+}
+
+// If the last revision were dropped quietly, its number would go to some other change.
+test "damage to the last revision is reported, and nothing is written over it" with scenarios {
+  is_cut_short = each(false, true)
+  with_tool(() => {
+    _ = output_of(load_chart)
+    _ = output_of(load_photo)
+    var log = scenarios.read_file_bytes("store/revisions.0") else panic("the log is there")
+    at = log.find_bytes("air-1978") else panic("the vintage is in the log")
+    if is_cut_short { log.truncate(at) } else { log[at] = 'x' }
+    write_file("store/revisions.0", log)
+    for command in ["store positions", "store revise-biases first.csv", "store revisions"] {
+      ran = run_command(command)
+      expect ran.exit_code == 3 and ran.stdout == "" and ran.stderr.contains("the store is damaged")
+    }
+
+    expect scenarios.read_file_bytes("store/revisions.0") == log
   })
 }
