@@ -247,3 +247,95 @@ test "damage to the last revision is reported, and nothing is written over it" w
     expect scenarios.read_file_bytes("store/revisions.0") == log
   })
 }
+
+// A model of the spec, which shares no code with the program. Its world is small, so that steps
+// often meet the same vintage, source, transect or year.
+type Three = Int where 0 <= it <= 2
+type Cells = [i8?; 3]  // Whole meters, by transect.
+type Step = load(name: Three, source: Three, year: Three, cells: Cells) | revise(Three, Cells)
+type Steps = List<Step> where 1 <= it.size <= 12
+
+fn run_step(step: Step) -> Text {
+  (command, source, cells) = match step {
+    :load(name, source, year, cells) =>
+      ("load v{name} in.csv --source s{source} --line wet --year {year}", source, cells)
+    :revise(source, cells) => ("revise-biases in.csv", source, cells)
+  }
+
+  var contents = "source,transect,{if step is :revise(_, _) { "bias_m" } else { "proxy_m" }}\n"
+  for transect, cell in cells {
+    if cell is some(meters) { contents.add("s{source},{transect},{meters}\n") }
+  }
+
+  write_file("in.csv", contents)
+  output_of("store {command}")
+}
+
+fn model_bias(steps: [Step], source: Int, transect: Int) -> i8? {
+  for step in reverse steps {
+    if step is :revise(its_source, cells)
+        and its_source == source
+        and cells[transect] is some(bias) {
+      return bias
+    }
+  }
+
+  none
+}
+
+// Returns the year and the row of each position on a transect, in order of year and vintage.
+fn model_rows(steps: [Step], transect: Int) -> List<(Int, Text)> {
+  var rows = List<(Int, Text)>()
+  for name in 0..3 {
+    last = steps.last_where(step => step is :load(its_name, _, _, _) and its_name == name)
+    some(:load(_, source, year, cells)) = last else continue
+    proxy = cells[transect] else continue
+    raw = "{year},v{name},s{source},wet,{proxy}.000"
+    rows.push(
+      (
+        year,
+        match model_bias(steps, source, transect) {
+          some(bias) => "corrected,{raw},{bias}.000,{Int(proxy) + bias}.000"
+          none => "uncorrected,{raw},,"
+        },
+      )
+    )
+  }
+
+  rows.sorted_by(row => row.0)
+}
+
+fn model_answer(steps: [Step], as_of: Int, year: Three?) -> Text {
+  var answer = "{header}\n"
+  for transect in 0..3 {
+    var rows = model_rows(steps, transect)
+    if rows.is_empty() { continue }
+    if year is some(asked) {
+      rows.retain(row => row.0 <= asked)
+      latest = rows.last().map(row => row.0)
+      rows.retain(row => row.0 == latest)
+    }
+
+    if rows.is_empty() { answer.add("{as_of},{transect},unmapped,,,,,,,\n") }
+    for row in rows { answer.add("{as_of},{transect},{row.1}\n") }
+  }
+
+  answer
+}
+
+test "after all the steps, each past revision still matches the model" (steps: Steps, year: Three?)
+    with scenarios {
+  with_tool(() => {
+    // A step that changes nothing leaves the store at the revision before it.
+    revisions = steps.map(step => {
+      run_step(step).words().last()?.to_int() else panic("a receipt ends with its revision")
+    })
+
+    in_year = if year is some(asked) { "--year {asked}" } else { "" }
+    for index, revision in revisions {
+      if revision == 0 { continue }
+      expect output_of("store positions --as-of {revision} {in_year}")
+        == model_answer(steps[..index + 1], revision, year)
+    }
+  })
+}
