@@ -9,31 +9,62 @@ import ./datum { Position, uses_its_own_bias }
 // Returns each transect's positions: all of them, or those that stood in `year`. A transect that
 // was first mapped after that year has an empty list.
 pub fn positions(snapshot: Snapshot, year: Year?) -> Map<Str, List<Position>> {
-  tested claim every transect, found in result {
-    every position in found {
-      position.observed.transect == transect
-        and is_recorded(position.observed, snapshot)
-        and uses_its_own_bias(position, snapshot.biases)
-        and is_wanted(snapshot, transect, position.observed.year, year)
-    }
-  }
-
-  // No transect is left out, and nor is any position that was asked for.
-  tested claim every name, vintage in snapshot.vintages {
-    every transect, _ in vintage.positions {
-      result.get(transect) is some(found)
-        and (not is_wanted(snapshot, transect, vintage.year, year)
-          or any position in found { position.observed.vintage == name })
-    }
+  claim every transect, found in result { is_answer(found, snapshot, transect, year) }
+  claim every _, vintage in snapshot.vintages {
+    every transect, _ in vintage.positions { result.has(transect) }
   }
 
   var answer = Map<Str, List<Position>>()
-  for transect, observed in observations.all_in(snapshot).group_by(seen => seen.transect) {
-    wanted = if year is some(asked) { observations.standing_in(observed, asked) } else { observed }
-    answer[transect] = wanted.map(seen => datum.correct(seen, snapshot.biases))
+  groups = observations.by_transect(snapshot)
+  for transect, observed in groups {
+    invariant every done, found in answer { is_answer(found, snapshot, done, year) }
+    invariant every key, _ in groups { _rest.has(key) or answer.has(key) }
+
+    answer[transect] = on_transect(snapshot, transect, observed, year)
   }
 
   answer
+}
+
+fn on_transect(
+  snapshot: Snapshot,
+  transect: Str,
+  observed: [Observation],
+  year: Year?,
+) -> List<Position> {
+  proved require observations.is_all_on(observed, snapshot, transect)
+  claim is_answer(result, snapshot, transect, year)
+
+  wanted = if year is some(asked) {
+    observations.standing_in(observed, asked)
+  } else {
+    copy observed
+  }
+
+  prove every seen in wanted { seen.transect == transect and is_recorded(seen, snapshot) }
+  prove every seen in wanted { is_wanted(snapshot, transect, seen.year, year) }
+  prove every seen in observed {
+    if is_wanted(snapshot, transect, seen.year, year) {
+      any kept in wanted { kept.vintage == seen.vintage }
+    }
+  }
+
+  wanted.map(seen => datum.correct(seen, snapshot.biases))
+}
+
+// Each position was recorded, was asked for and has its own bias, and no such position is left out.
+spec fn is_answer(found: [Position], snapshot: Snapshot, transect: Str, year: Year?) -> Bool {
+  (every position in found {
+    position.observed.transect == transect
+      and is_recorded(position.observed, snapshot)
+      and is_wanted(snapshot, transect, position.observed.year, year)
+      and uses_its_own_bias(position, snapshot.biases)
+  })
+    and (every name, vintage in snapshot.vintages {
+      if vintage.positions.has(transect) and is_wanted(snapshot, transect, vintage.year, year) {
+        any position in found { position.observed.vintage == name }
+      }
+    })
 }
 
 // Either no year was asked for, or `mapped` is the transect's last mapping in or before that year.

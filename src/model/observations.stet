@@ -42,6 +42,25 @@ pub fn all_in(snapshot: Snapshot) -> List<Observation> {
   observations
 }
 
+// Returns every transect that a vintage crosses, with all of its observations.
+pub fn by_transect(snapshot: Snapshot) -> Map<Str, List<Observation>> {
+  claim every transect, observed in result { is_all_on(observed, snapshot, transect) }
+  claim every _, vintage in snapshot.vintages {
+    every transect, _ in vintage.positions { result.has(transect) }
+  }
+
+  all_in(snapshot).group_by(seen => seen.transect)
+}
+
+pub spec fn is_all_on(observed: [Observation], snapshot: Snapshot, transect: Str) -> Bool {
+  (every seen in observed { seen.transect == transect and is_recorded(seen, snapshot) })
+    and (every name, vintage in snapshot.vintages {
+      if vintage.positions.has(transect) {
+        any seen in observed { seen.vintage == name }
+      }
+    })
+}
+
 pub spec fn is_recorded(seen: Observation, snapshot: Snapshot) -> Bool {
   snapshot.vintages.get(seen.vintage) is some(vintage)
     and vintage.source == seen.source
