@@ -26,6 +26,8 @@ pub type Problem =
 
 // Reads every revision, and changes nothing.
 pub fn read(folder: Path) -> History {
+  claim before wal.read(_, _, _) { io.sync_tree returned _ }
+
   var history = History.empty()
   {
     _lock = io.lock("{folder}/", shared: true)
@@ -52,7 +54,11 @@ pub fn read(folder: Path) -> History {
 pub fn record(folder: Path, take change: Change) -> Receipt {
   // Nothing is acknowledged unless the disk has confirmed it.
   claim if succeeds { last wal.wait_synced returned true }
+  claim before wal.write(_) { wal.wait_synced never called }
+
+  // A revision is one record.
   claim wal.write.calls.size <= 1
+  claim if succeeds and result.is_new { wal.write returned _ }
 
   _lock = create_and_lock(folder) catch e { fail Problem.unavailable("{e}") }
   var history = History.empty()
