@@ -25,6 +25,21 @@ expect_text out 'recorded revision 1'
 expect_exit 0 "$PROGRAM" store revisions
 expect_text out '1,vintage,t-1934,chart,high-water,1934,2'
 
+printf 'source,transect,bias_m\nchart,1,12\n' > biases.csv
+expect_exit 0 "$PROGRAM" store revise-biases biases.csv
+expect_exit 0 "$PROGRAM" store positions --year 1950
+cat > expected <<'END'
+as_of,transect,status,year,vintage,source,line,proxy_m,bias_m,datum_m
+2,1,corrected,1934,t-1934,chart,high-water,130.000,12.000,142.000
+2,2,uncorrected,1934,t-1934,chart,high-water,140.500,,
+END
+diff expected out
+
+if [ -w /dev/full ]; then
+  expect_exit 3 sh -c '"$PROGRAM" store positions > /dev/full'
+  expect_text err 'the output is incomplete'
+fi
+
 expect_exit 1 "$PROGRAM" store load t-1934 missing.csv --source chart --line high-water --year 1934
 expect_text err 'no such file or folder'
 

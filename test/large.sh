@@ -1,0 +1,31 @@
+#!/bin/sh
+# Runs each command on a long coast: 100,000 transects, 10 vintages and 200,000 biases.
+set -eu
+
+for vintage in 1 2 3 4 5 6 7 8 9 10; do
+  awk -v v="$vintage" 'BEGIN {
+    print "transect,proxy_m"
+    for (t = 1; t <= 100000; t++) printf "T%d,%d.25\n", t, t % 500 + v
+  }' > vintage.csv
+  "$PROGRAM" store load "v$vintage" vintage.csv \
+    --source "s$((vintage % 2))" --line wet-dry --year "$((1900 + 10 * vintage))" > receipt
+done
+
+awk 'BEGIN {
+  print "source,transect,bias_m"
+  for (s = 0; s < 2; s++) for (t = 1; t <= 100000; t++) printf "s%d,T%d,%d.5\n", s, t, s
+}' > biases.csv
+test "$("$PROGRAM" store revise-biases biases.csv)" = 'recorded revision 11'
+
+test "$("$PROGRAM" store revisions | wc -l)" -eq 12
+test "$("$PROGRAM" store biases | wc -l)" -eq 200001
+test "$("$PROGRAM" store positions | grep -c ',corrected,')" -eq 1000000
+test "$("$PROGRAM" store positions --as-of 10 | grep -c ',uncorrected,')" -eq 1000000
+
+awk 'BEGIN {
+  print "as_of,transect,status,year,vintage,source,line,proxy_m,bias_m,datum_m"
+  for (t = 1; t <= 100000; t++)
+    printf "11,T%d,corrected,1950,v5,s1,wet-dry,%d.250,1.500,%d.750\n", t, t % 500 + 5, t % 500 + 6
+}' > expected
+"$PROGRAM" store positions --year 1955 > out
+cmp expected out
