@@ -248,6 +248,21 @@ test "damage to the last revision is reported, and nothing is written over it" w
   })
 }
 
+test "a store that has lost its log isn't taken for a new one" with scenarios {
+  with_tool(() => {
+    _ = output_of(load_chart)
+    scenarios.remove_file("store/revisions.0")
+    scenarios.remove_file("store/revisions.1")
+    damaged = CommandResult {
+      exit_code: 3,
+      stderr: "shoreline: the store is damaged: revisions.0 is missing\n",
+    }
+
+    expect run_command("store positions") == damaged
+    expect run_command(load_photo) == damaged
+  })
+}
+
 // A model of the spec, which shares no code with the program. Its world is small, so that steps
 // often meet the same vintage, source, transect or year.
 type Three = Int where 0 <= it <= 2

@@ -121,7 +121,7 @@ fn explain(problem: store.Problem) -> Failure {
     :other_line(source, line, vintage) => :refused(
       "source {source} marks the {line} line in {vintage}; give another line its own source"
     )
-    :damaged(cause) => :trouble("the store is damaged: {cause.operator_message()}")
+    :damaged(cause) => :trouble("the store is damaged: {cause}")
     :unavailable(cause) => :trouble("can't use the store: {cause}")
     :unconfirmed =>
       :trouble("the disk didn't confirm the revision, so it may not last; run the command again")

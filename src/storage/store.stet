@@ -20,7 +20,7 @@ pub data Receipt { revision: Size, is_new: Bool }
 pub type Problem =
   | no_revisions
   | other_line(source: Name, line: Name, vintage: Name)  // The source marks that line already.
-  | damaged(error.Error)
+  | damaged(Text)
   | unavailable(Text)  // The files couldn't be used, and nothing was recorded.
   | unconfirmed        // The revision was written, but the disk didn't confirm it.
 
@@ -31,6 +31,7 @@ pub fn read(folder: Path) -> History {
   var history = History.empty()
   {
     _lock = io.lock("{folder}/", shared: true)
+    check_files(folder)
 
     // A writer that was killed may have left a record that isn't on disk yet. If a query saw it and
     // then the power failed, its revision number would go to some other change.
@@ -42,6 +43,7 @@ pub fn read(folder: Path) -> History {
         Problem.no_revisions
       io.Error(failure) => Problem.unavailable("{failure}")
       error.Error(failure) => problem_with_log(failure)
+      Problem(problem) => problem
     }
   }
 
@@ -61,6 +63,7 @@ pub fn record(folder: Path, take change: Change) -> Receipt {
   claim if succeeds and result.is_new { wal.write returned _ }
 
   _lock = create_and_lock(folder) catch e { fail Problem.unavailable("{e}") }
+  check_files(folder)
   var history = History.empty()
   var log = wal.open(folder, log_name, record => replay(edit history, record)) catch e {
     fail problem_with_log(e)
@@ -99,6 +102,16 @@ fn create_and_lock(folder: Path) -> io.Lock {
   io.lock("{folder}/")
 }
 
+// The log takes missing files to mean a new store. But its .end file shows that it has been used,
+// and starting afresh would give old revision numbers to new changes.
+fn check_files(folder: Path) {
+  names = io.list_names(folder) catch e { fail Problem.unavailable("{e}") }
+  if not names.has("{log_name}.end") { return }
+  for name in ["{log_name}.0", "{log_name}.1"] {
+    if not names.has(name) { fail Problem.damaged("{name} is missing") }
+  }
+}
+
 fn replay(edit history: History, record: [u8]) -> Bool {
   change = bytes.try_decode<Change>(record) else return false
   history.add(change)
@@ -107,7 +120,7 @@ fn replay(edit history: History, record: [u8]) -> Bool {
 
 fn problem_with_log(failure: error.Error) -> Problem {
   if failure.cause is :damaged {
-    :damaged(failure)
+    :damaged(failure.operator_message())
   } else {
     :unavailable(failure.operator_message())
   }
