@@ -38,6 +38,7 @@ diff expected out
 if [ -w /dev/full ]; then
   expect_exit 3 sh -c '"$PROGRAM" store positions > /dev/full'
   expect_text err 'the output is incomplete'
+  expect_exit 3 sh -c '"$PROGRAM" store revise-biases biases.csv > /dev/full'
 fi
 
 expect_exit 1 "$PROGRAM" store load t-1934 missing.csv --source chart --line high-water --year 1934

@@ -93,9 +93,8 @@ fn read_csv<T: Owned>(file: cli.File, parse: fn(Str) -> T fails input.Invalid) -
 
 fn record(folder: Path, take change: Change) {
   receipt = store.record(folder, change) catch problem { fail explain(problem) }
-  Console.print(
-    "{if receipt.is_new { "recorded" } else { "unchanged at" }} revision {receipt.revision}"
-  )
+  outcome = if receipt.is_new { "recorded" } else { "unchanged at" }
+  print(add => add("{outcome} revision {receipt.revision}\n"))
 }
 
 fn read_history(folder: Path) -> History {
