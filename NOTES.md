@@ -18,3 +18,28 @@
    state at r. Nothing recorded later changes its answer.
 4. After biases are merged, each source and transect has one bias, the newest, and none is lost.
 5. A crash loses no acknowledged revision, and no revision is ever half-applied.
+
+## Other rules
+- A load or a list of biases that would change nothing records no revision, and prints
+  `unchanged at revision N`.
+- One bad row refuses a whole file. That includes a blank cell, and a second row for the same
+  transect, or for the same source and transect in a list of biases.
+- Cells are trimmed, and other columns are ignored. So loading the output of `positions` reads its
+  raw positions, and never its corrected ones.
+- Names are compared exactly, so `T1`, `t1` and `T01` are three transects.
+- A distance is never rounded. One with more than three decimal places, or beyond 10^12 m either
+  way, is refused.
+- A source marks one line. A vintage is refused if another that has positions gives its source a
+  different line, since one bias can't be right for both.
+- Loading a file with only a header empties a vintage, which takes it back from that revision on. A
+  bias can be revised, but not removed.
+- A bias may be recorded before its source or transect has any vintage. It applies to every vintage
+  of that source, whenever it was loaded.
+- Revision 0 is the empty start. A query as of a revision that doesn't exist yet is refused, and so
+  is any query of a store that has no revisions.
+- Positions are listed by transect, year and vintage, and biases by source and transect. In the
+  names of transects and sources, T2 comes before T10.
+- Commands on one store wait their turn, though queries can run together.
+- A store that has lost or damaged revisions is refused, and isn't rolled back. But if the command
+  that wrote the last revision didn't end cleanly, damage to it looks like a torn write, and it's dropped.
+- The store's files can be read only by the user who created them.
