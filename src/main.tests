@@ -2,6 +2,7 @@
 import server/scenarios {
   CommandResult, check_all_or_nothing, check_concurrent, run_command, write_file,
 }
+import ./plain_store { PlainStore, Request, Three, meters, sources, transects }
 
 fn with_tool(scene: fn()) {
   files: [(Str, [u8]); 4] = [
@@ -263,94 +264,83 @@ test "a store that has lost its log isn't taken for a new one" with scenarios {
   })
 }
 
-// A model of the spec, which shares no code with the program. Its world is small, so that steps
-// often meet the same vintage, source, transect or year.
-type Three = Int where 0 <= it <= 2
-type Cells = [i8?; 3]  // Whole meters, by transect.
-type Step = load(name: Three, source: Three, year: Three, cells: Cells) | revise(Three, Cells)
+// A repeat sends an earlier request again, with its rows in the other order.
+type Step = send(Request) | repeat(steps_back: Three)
 type Steps = List<Step> where 1 <= it.size <= 12
 
-fn run_step(step: Step) -> Text {
-  (command, source, cells) = match step {
-    :load(name, source, year, cells) =>
-      ("load v{name} in.csv --source s{source} --line wet --year {year}", source, cells)
-    :revise(source, cells) => ("revise-biases in.csv", source, cells)
-  }
+fn send(request: Request, is_reversed: Bool) -> CommandResult {
+  var rows = List<Text>()
+  (command, columns): (Text, Str) = match request {
+    :load(load) => {
+      for transect, cell in load.cells {
+        if cell is some(proxy) { rows.push("{transects[transect]},{meters(proxy)}\n") }
+      }
 
-  var contents = "source,transect,{if step is :revise(_, _) { "bias_m" } else { "proxy_m" }}\n"
-  for transect, cell in cells {
-    if cell is some(meters) { contents.add("s{source},{transect},{meters}\n") }
-  }
+      survey = "--source {sources[load.source]} --line {load.line.name} --year {load.year}"
+      ("load v{load.name} in.csv {survey}", "transect,proxy_m")
+    }
+    :revise(biases) => {
+      for source, cells in biases {
+        for transect, cell in cells {
+          bias = cell else continue
+          rows.push("{sources[source]},{transects[transect]},{meters(bias)}\n")
+        }
+      }
 
-  write_file("in.csv", contents)
-  output_of("store {command}")
-}
-
-fn model_bias(steps: [Step], source: Int, transect: Int) -> i8? {
-  for step in reverse steps {
-    if step is :revise(its_source, cells)
-        and its_source == source
-        and cells[transect] is some(bias) {
-      return bias
+      ("revise-biases in.csv", "source,transect,bias_m")
     }
   }
 
-  none
+  if is_reversed { rows.reverse() }
+  write_file("in.csv", "{columns}\n{rows.join("")}")
+  run_command("store {command}")
 }
 
-// Returns the year and the row of each position on a transect, in order of year and vintage.
-fn model_rows(steps: [Step], transect: Int) -> List<(Int, Text)> {
-  var rows = List<(Int, Text)>()
-  for name in 0..3 {
-    last = steps.last_where(step => step is :load(its_name, _, _, _) and its_name == name)
-    some(:load(_, source, year, cells)) = last else continue
-    proxy = cells[transect] else continue
-    raw = "{year},v{name},s{source},wet,{proxy}.000"
-    rows.push(
-      (
-        year,
-        match model_bias(steps, source, transect) {
-          some(bias) => "corrected,{raw},{bias}.000,{Int(proxy) + bias}.000"
-          none => "uncorrected,{raw},,"
-        },
-      )
-    )
-  }
-
-  rows.sorted_by(row => row.0)
-}
-
-fn model_answer(steps: [Step], as_of: Int, year: Three?) -> Text {
-  var answer = "{header}\n"
-  for transect in 0..3 {
-    var rows = model_rows(steps, transect)
-    if rows.is_empty() { continue }
-    if year is some(asked) {
-      rows.retain(row => row.0 <= asked)
-      latest = rows.last().map(row => row.0)
-      rows.retain(row => row.0 == latest)
+// Takes each step in both the program and the model, and returns the model.
+fn take_steps(steps: [Step]) -> PlainStore {
+  var model = PlainStore.empty(), sent = List<Request>()
+  for step in steps {
+    request = match step {
+      :send(new) => new
+      :repeat(steps_back) => sent.get(sent.size - 1 - steps_back) else continue
     }
 
-    if rows.is_empty() { answer.add("{as_of},{transect},unmapped,,,,,,,\n") }
-    for row in rows { answer.add("{as_of},{transect},{row.1}\n") }
+    ran = send(request, step is :repeat(_))
+    match model.submit(request) {
+      some(receipt) => expect ran.exit_code == 0 and ran.stdout == receipt
+      none => expect ran.exit_code == 1 and ran.stdout == "" and ran.stderr.contains(" marks the ")
+    }
+
+    sent.push(request)
   }
 
-  answer
+  model
 }
 
-test "after all the steps, each past revision still matches the model" (steps: Steps, year: Three?)
-    with scenarios {
+test "every receipt, and every answer as of each revision, matches the model" (
+  steps: Steps,
+  year: Three?,
+) with scenarios {
+  set_time_limit(120s)
   with_tool(() => {
-    // A step that changes nothing leaves the store at the revision before it.
-    revisions = steps.map(step => {
-      run_step(step).words().last()?.to_int() else panic("a receipt ends with its revision")
-    })
-
-    in_year = if year is some(asked) { "--year {asked}" } else { "" }
-    for index, revision in revisions {
-      if revision == 0 { continue }
-      expect output_of("store positions --as-of {revision} {in_year}")
-        == model_answer(steps[..index + 1], revision, year)
+    model = take_steps(steps)
+    latest = model.recorded.size
+    if latest == 0 {
+      expect run_command("store revisions") == refusal("nothing has been recorded in that store")
+      return
     }
+
+    expect output_of("store revisions") == model.revisions()
+    expect output_of("store biases") == model.biases()
+    expect output_of("store positions") == model.positions(none)
+    in_year = if year is some(asked) { "--year {asked}" } else { "" }
+    for revision in 0..=latest {
+      then = model.as_of(revision)
+      expect output_of("store biases --as-of {revision}") == then.biases()
+      expect output_of("store positions --as-of {revision} {in_year}") == then.positions(year)
+    }
+
+    expect run_command("store positions --as-of {latest + 1}")
+      == refusal("there's no revision {latest + 1}; the latest is {latest}")
   })
 }

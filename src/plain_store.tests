@@ -1,0 +1,132 @@
+// A model of the spec, which shares no code with the program and takes nothing from its output. Its
+// world is small, so that steps often meet the same vintage, source, line, transect or year.
+
+pub type Three = Int where 0 <= it <= 2
+pub type Cells = [i8?; 3]  // Quarters of a meter, by transect.
+pub type Line = wet | dune
+
+pub data Load { name: Three, source: Three, line: Line, year: Three, cells: Cells }
+pub type Request = load(Load) | revise([Cells; 3])  // Biases are by source.
+
+// Both are in the order that they're listed in.
+pub const transects: List<Text> = ["T2", "T10", "t2"]
+pub const sources: List<Text> = ["s2", "s10", "t2"]
+
+pub fn meters(quarters: Int) -> Text {
+  sign = if quarters < 0 { "-" } else { "" }
+  "{sign}{quarters.abs() / 4}.{(quarters.abs() % 4 * 250).zero_pad(3)}"
+}
+
+// Holds the request that each revision recorded.
+pub type PlainStore { pub readonly recorded: List<Request> = [] }
+
+pub fn PlainStore.empty() -> PlainStore { PlainStore {} }
+
+pub fn PlainStore.as_of(self, revision: Size) -> PlainStore {
+  PlainStore { recorded: copy @recorded[..revision] }
+}
+
+// Returns the receipt, or none if the request is refused.
+pub fn PlainStore.submit(edit self, request: Request) -> Text? {
+  after = PlainStore { recorded: @recorded + [request] }
+  if after.has_source_with_two_lines() { return none }
+  if after.vintages() == @vintages() and after.bias_rows() == @bias_rows() {
+    return "unchanged at revision {@recorded.size}\n"
+  }
+
+  self = after
+  "recorded revision {@recorded.size}\n"
+}
+
+pub fn PlainStore.revisions(self) -> Text {
+  var answer = "revision,kind,vintage,source,line,year,rows\n"
+  for index, request in @recorded {
+    details = match request {
+      :load(load) => "vintage,v{load.name},{sources[load.source]},{load.line.name},{load.year},{count(load.cells)}"
+      :revise(biases) => "biases,,,,,{biases.sum(cells => count(cells))}"
+    }
+
+    answer.add("{index + 1},{details}\n")
+  }
+
+  answer
+}
+
+pub fn PlainStore.biases(self) -> Text {
+  var answer = "as_of,source,transect,bias_m\n"
+  for row in @bias_rows() { answer.add("{@recorded.size},{row}\n") }
+  answer
+}
+
+pub fn PlainStore.positions(self, year: Three?) -> Text {
+  var answer = "as_of,transect,status,year,vintage,source,line,proxy_m,bias_m,datum_m\n"
+  for transect, name in transects {
+    var rows = @position_rows(transect)
+    if rows.is_empty() { continue }
+    if year is some(asked) {
+      rows.retain(row => row.0 <= asked)
+      latest = rows.last().map(row => row.0)
+      rows.retain(row => row.0 == latest)
+    }
+
+    if rows.is_empty() { answer.add("{@recorded.size},{name},unmapped,,,,,,,\n") }
+    for row in rows { answer.add("{@recorded.size},{name},{row.1}\n") }
+  }
+
+  answer
+}
+
+fn count(cells: Cells) -> Int { cells.count(cell => cell is not none) }
+
+// Returns the last load of each vintage, in order of name.
+fn PlainStore.vintages(self) -> List<Load> {
+  var loads = List<Load>()
+  for name in 0..3 {
+    last = @recorded.last_where(request => request is :load(load) and load.name == name)
+    if last is some(:load(load)) { loads.push(load) }
+  }
+
+  loads
+}
+
+fn PlainStore.has_source_with_two_lines(self) -> Bool {
+  mapped = @vintages().filter(load => count(load.cells) > 0)
+  mapped.any(one => mapped.any(other => one.source == other.source and one.line != other.line))
+}
+
+fn PlainStore.bias(self, source: Int, transect: Int) -> i8? {
+  for request in reverse @recorded {
+    if request is :revise(biases) and biases[source][transect] is some(bias) { return bias }
+  }
+
+  none
+}
+
+fn PlainStore.bias_rows(self) -> List<Text> {
+  var rows = List<Text>()
+  for source in 0..3 {
+    for transect in 0..3 {
+      bias = @bias(source, transect) else continue
+      rows.push("{sources[source]},{transects[transect]},{meters(bias)}")
+    }
+  }
+
+  rows
+}
+
+// Returns the year and the row of each position on a transect, in order of year and vintage.
+fn PlainStore.position_rows(self, transect: Int) -> List<(Int, Text)> {
+  var rows = List<(Int, Text)>()
+  for load in @vintages() {
+    proxy = load.cells[transect] else continue
+    raw = "{load.year},v{load.name},{sources[load.source]},{load.line.name},{meters(proxy)}"
+    row = match @bias(load.source, transect) {
+      some(bias) => "corrected,{raw},{meters(bias)},{meters(Int(proxy) + bias)}"
+      none => "uncorrected,{raw},,"
+    }
+
+    rows.push((load.year, row))
+  }
+
+  rows.sorted_by(row => row.0)
+}
