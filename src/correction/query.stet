@@ -1,7 +1,7 @@
 // Answers where each transect stood.
 pub module
 
-import model/observations { Observation, is_recorded }
+import model/observations { Observation, is_crossed, is_recorded }
 import model/records { Year }
 import model/snapshot { Snapshot }
 import ./datum { Position, uses_its_own_bias }
@@ -10,6 +10,9 @@ import ./datum { Position, uses_its_own_bias }
 // was first mapped after that year has an empty list.
 pub fn positions(snapshot: Snapshot, year: Year?) -> Map<Str, List<Position>> {
   claim every transect, found in result { is_answer(found, snapshot, transect, year) }
+
+  // The answer has just the transects that some vintage crosses.
+  claim every transect, _ in result { is_crossed(snapshot, transect) }
   claim every _, vintage in snapshot.vintages {
     every transect, _ in vintage.positions { result.has(transect) }
   }
@@ -18,6 +21,7 @@ pub fn positions(snapshot: Snapshot, year: Year?) -> Map<Str, List<Position>> {
   groups = observations.by_transect(snapshot)
   for transect, observed in groups {
     invariant every done, found in answer { is_answer(found, snapshot, done, year) }
+    invariant every done, _ in answer { is_crossed(snapshot, done) }
     invariant every key, _ in groups { _rest.has(key) or answer.has(key) }
 
     answer[transect] = on_transect(snapshot, transect, observed, year)
@@ -43,6 +47,7 @@ fn on_transect(
 
   prove every seen in wanted { seen.transect == transect and is_recorded(seen, snapshot) }
   prove every seen in wanted { is_wanted(snapshot, transect, seen.year, year) }
+  prove wanted.all_distinct(seen => seen.vintage)
   prove every seen in observed {
     if is_wanted(snapshot, transect, seen.year, year) {
       any kept in wanted { kept.vintage == seen.vintage }
@@ -52,7 +57,8 @@ fn on_transect(
   wanted.map(seen => datum.correct(seen, snapshot.biases))
 }
 
-// Each position was recorded, was asked for and has its own bias, and no such position is left out.
+// Each position was recorded, was asked for and has its own bias, and no such position is left out
+// or given twice.
 spec fn is_answer(found: [Position], snapshot: Snapshot, transect: Str, year: Year?) -> Bool {
   (every position in found {
     position.observed.transect == transect
@@ -60,6 +66,7 @@ spec fn is_answer(found: [Position], snapshot: Snapshot, transect: Str, year: Ye
       and is_wanted(snapshot, transect, position.observed.year, year)
       and uses_its_own_bias(position, snapshot.biases)
   })
+    and found.all_distinct(position => position.observed.vintage)
     and (every name, vintage in snapshot.vintages {
       if vintage.positions.has(transect) and is_wanted(snapshot, transect, vintage.year, year) {
         any position in found { position.observed.vintage == name }

@@ -16,9 +16,10 @@ pub type Observation {
 }
   claim not @transect.is_empty() and not @source.is_empty()  // They're borrowed from Names.
 
-// Returns every position of every vintage.
+// Returns every position of every vintage, once.
 pub fn all_in(snapshot: Snapshot) -> List<Observation> {
   claim every seen in result { is_recorded(seen, snapshot) }
+  claim result.all_distinct(seen => (seen.vintage, seen.transect))
   claim every name, vintage in snapshot.vintages {
     every transect, _ in vintage.positions {
       any seen in result { seen.vintage == name and seen.transect == transect }
@@ -27,7 +28,20 @@ pub fn all_in(snapshot: Snapshot) -> List<Observation> {
 
   var observations = List<Observation>()
   for name, vintage in snapshot.vintages {
+    invariant observations.all_distinct(seen => (seen.vintage, seen.transect))
+    invariant every seen in observations { not _rest.has(seen.vintage) }
+
+    spec later = _rest
     for transect, proxy in vintage.positions {
+      invariant observations.all_distinct(seen => (seen.vintage, seen.transect))
+      invariant every seen in observations {
+        if seen.vintage == name {
+          not _rest.has(seen.transect)
+        } else {
+          not later.has(seen.vintage)
+        }
+      }
+
       observations.push(Observation {
         transect,
         vintage: name,
@@ -45,6 +59,7 @@ pub fn all_in(snapshot: Snapshot) -> List<Observation> {
 // Returns every transect that a vintage crosses, with all of its observations.
 pub fn by_transect(snapshot: Snapshot) -> Map<Str, List<Observation>> {
   claim every transect, observed in result { is_all_on(observed, snapshot, transect) }
+  claim every transect, _ in result { is_crossed(snapshot, transect) }
   claim every _, vintage in snapshot.vintages {
     every transect, _ in vintage.positions { result.has(transect) }
   }
@@ -52,8 +67,13 @@ pub fn by_transect(snapshot: Snapshot) -> Map<Str, List<Observation>> {
   all_in(snapshot).group_by(seen => seen.transect)
 }
 
+pub spec fn is_crossed(snapshot: Snapshot, transect: Str) -> Bool {
+  any _, vintage in snapshot.vintages { vintage.positions.has(transect) }
+}
+
 pub spec fn is_all_on(observed: [Observation], snapshot: Snapshot, transect: Str) -> Bool {
   (every seen in observed { seen.transect == transect and is_recorded(seen, snapshot) })
+    and observed.all_distinct(seen => seen.vintage)
     and (every name, vintage in snapshot.vintages {
       if vintage.positions.has(transect) {
         any seen in observed { seen.vintage == name }
