@@ -1,8 +1,9 @@
 // Answers where each transect stood.
 pub module
 
+import model/history { History, is_prefix }
 import model/observations { Observation, is_crossed, is_recorded }
-import model/records { Year }
+import model/records { Revision, Year }
 import model/snapshot { Snapshot }
 import ./datum { Position, uses_its_own_bias }
 
@@ -28,6 +29,17 @@ pub fn positions(snapshot: Snapshot, year: Year?) -> Map<Str, List<Position>> {
   }
 
   answer
+}
+
+// Nothing that's recorded later changes the answer as of a revision, or even its order.
+pub proof fn a_past_answer_is_fixed(then: History, now: History, revision: Revision, year: Year?) {
+  require is_prefix(then.changes, now.changes), revision <= then.changes.size
+
+  claim then.as_of(revision) is some(was)
+    and now.as_of(revision) is some(still)
+    and identical(positions(was, year), positions(still, year))
+
+  history.the_past_is_fixed(then, now, revision)
 }
 
 fn on_transect(

@@ -24,21 +24,28 @@ pub fn History.as_of(self, revision: Revision) -> Snapshot? {
   claim if result is some(snapshot) { is_state_after(snapshot, @changes[..revision]) }
 
   if revision > @latest() { return none }
-  var snapshot = Snapshot.empty()
-  for done in 0..revision {
-    invariant is_state_after(snapshot, @changes[..done])
-
-    snapshot.apply(@changes[done])
-  }
-
-  snapshot
+  state_after(@changes[..revision])
 }
 
 pub fn History.current(self) -> Snapshot {
   @as_of(@latest()) else panic("the latest revision exists")
 }
 
-spec fn is_prefix(earlier: [Change], later: [Change]) -> Bool {
+// This isn't given the later changes, so they can't affect even the order of what it returns.
+fn state_after(changes: [Change]) -> Snapshot {
+  claim is_state_after(result, changes)
+
+  var snapshot = Snapshot.empty()
+  for done, change in changes {
+    invariant is_state_after(snapshot, changes[..done])
+
+    snapshot.apply(change)
+  }
+
+  snapshot
+}
+
+pub spec fn is_prefix(earlier: [Change], later: [Change]) -> Bool {
   earlier.size <= later.size and identical(later[..earlier.size], earlier)
 }
 
@@ -68,6 +75,5 @@ pub proof fn the_past_is_fixed(then: History, now: History, revision: Revision) 
 
   claim then.as_of(revision) is some(was)
     and now.as_of(revision) is some(still)
-    and (every name: Name { identical(was.vintages.get(name), still.vintages.get(name)) })
-    and (every key: BiasKey { was.biases.get(key) == still.biases.get(key) })
+    and identical(was, still)
 }
