@@ -28,6 +28,8 @@ pub fn History.as_of(self, revision: Revision) -> Snapshot? {
 }
 
 pub fn History.current(self) -> Snapshot {
+  claim is_state_after(result, @changes)
+
   @as_of(@latest()) else panic("the latest revision exists")
 }
 
@@ -55,6 +57,14 @@ spec fn is_state_after(snapshot: Snapshot, changes: [Change]) -> Bool {
   (every name: Name {
     identical(snapshot.vintages.get(name), last_vintage(changes, name))
   }) and (every key: BiasKey { snapshot.biases.get(key) == last_bias(changes, key) })
+}
+
+// All that the change says is the last word on it in these changes.
+pub spec fn is_in_force(change: Change, changes: [Change]) -> Bool {
+  match change {
+    :vintage(vintage) => last_vintage(changes, vintage.name) == vintage
+    :biases(biases) => every key, bias in biases { last_bias(changes, key) == bias }
+  }
 }
 
 spec fn last_vintage(changes: [Change], name: Name) -> Vintage? {

@@ -8,7 +8,7 @@ import bytes
 import error
 import io
 import tasks
-import model/history { History }
+import model/history { History, is_in_force, is_prefix }
 import model/records { Change, Name }
 import server/wal
 
@@ -27,6 +27,13 @@ pub type Problem =
 // Reads every revision, and changes nothing.
 pub fn read(folder: Path) -> History {
   claim before wal.read(_, _, _) { io.sync_tree returned _ }
+
+  // Revision r is the log's rth record, and no record is skipped.
+  claim before replay(history, _) { history.changes.size == replay.calls.size }
+  claim if succeeds { wal.read returned _ and replay never returned false }
+  claim if succeeds { result.changes.size <= replay.calls.size }
+  claim if succeeds { result.changes.size >= replay.calls.size }
+  claim if succeeds { keeps_what_was_replayed(result) }
 
   var history = History.empty()
   {
@@ -57,10 +64,25 @@ pub fn record(folder: Path, take change: Change) -> Receipt {
   // Nothing is acknowledged unless the disk has confirmed it.
   claim if succeeds { last wal.wait_synced returned true }
   claim before wal.write(_) { wal.wait_synced never called }
+  claim before wal.wait_synced(number) { last wal.last_seq returned newest and number == newest }
+  claim before wal.write(_) { wal.last_seq never called }
 
-  // A revision is one record.
+  // A revision is one record, which holds the change that was asked for.
   claim wal.write.calls.size <= 1
   claim if succeeds and result.is_new { wal.write returned _ }
+  claim before wal.write(record) { bytes.spells(record, change) }
+
+  // The change is judged against the whole log, and the receipt has the place of its last record.
+  claim before replay(history, _) { history.changes.size == replay.calls.size }
+  claim before append(history, asked) {
+    history.changes.size == replay.calls.size
+      and keeps_what_was_replayed(history)
+      and identical(asked, change)
+  }
+
+  claim if succeeds { last append returned receipt and receipt == result }
+  claim if succeeds { result.revision == replay.calls.size + wal.write.calls.size }
+  claim if succeeds { wal.write.calls.size == Int(result.is_new) }
 
   _lock = create_and_lock(folder) catch e { fail Problem.unavailable("{e}") }
   check_files(folder)
@@ -81,6 +103,13 @@ pub fn record(folder: Path, take change: Change) -> Receipt {
 }
 
 fn append(edit history: History, take change: Change) -> Receipt {
+  // A change is new unless it's in force already, and either way it's in force afterwards.
+  claim if succeeds {
+    result.is_new == not is_in_force(change, old history.changes)
+  }
+
+  claim if succeeds { is_in_force(change, history.changes[..result.revision]) }
+
   current = history.current()
   if change is :vintage(vintage) and current.conflict_with(vintage) is some(other) {
     fail Problem.other_line(other.source, other.line, other.name)
@@ -112,7 +141,17 @@ fn check_files(folder: Path) {
   }
 }
 
+// Each record that was replayed is still in the place where `replay` put it.
+spec fn keeps_what_was_replayed(history: History) -> Bool {
+  every replay(so_far, _) returned _ { is_prefix(so_far.changes, history.changes) }
+}
+
 fn replay(edit history: History, record: [u8]) -> Bool {
+  claim match bytes.try_decode<Change>(record) {
+    some(change) => result and identical(history.changes, old history.changes + [change])
+    none => not result and identical(history, old history)
+  }
+
   change = bytes.try_decode<Change>(record) else return false
   history.add(change)
   true

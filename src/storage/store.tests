@@ -26,3 +26,14 @@ test "an acknowledged revision survives a power failure" {
   Disk.restart(each(0..10))
   expect read("store").changes == [bias_of(5)]
 }
+
+// If it were skipped, each later revision would take the number of the one before it.
+test "a record that isn't a change makes the store damaged" {
+  var log = wal.open_blocking("store", log_name, _ => true)
+  log.append(bytes.encode(bias_of(5)))
+  log.append("not a change")
+  log.append(bytes.encode(bias_of(6)))
+  wal.ended(log)
+  expect read("store") fails Problem.damaged(_)
+  expect record("store", bias_of(7)) fails Problem.damaged(_)
+}
