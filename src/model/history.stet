@@ -2,7 +2,7 @@
 pub module
 
 import ./records { BiasKey, BiasMeters, Change, Name, Revision, Vintage }
-import ./snapshot { Snapshot }
+import ./snapshot { Snapshot, disagree_on_line }
 
 pub type History { pub readonly changes: List<Change> = [] }
   // A revision is never changed or removed.
@@ -64,6 +64,17 @@ pub spec fn is_in_force(change: Change, changes: [Change]) -> Bool {
   match change {
     :vintage(vintage) => last_vintage(changes, vintage.name) == vintage
     :biases(biases) => every key, bias in biases { last_bias(changes, key) == bias }
+  }
+}
+
+// After these changes, no source has positions on two lines.
+pub spec fn has_one_line_per_source(changes: [Change]) -> Bool {
+  every first: Name {
+    every second: Name {
+      not (last_vintage(changes, first) is some(one)
+        and last_vintage(changes, second) is some(other)
+        and disagree_on_line(one, other))
+    }
   }
 }
 

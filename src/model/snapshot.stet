@@ -35,6 +35,14 @@ pub fn Snapshot.has(self, change: Change) -> Bool {
 // so it can be right for only one line. A vintage with no positions doesn't count, so that one can
 // be emptied to take it back.
 pub fn Snapshot.conflict_with(self, vintage: Vintage) -> Vintage? {
+  claim (result is none) == every name, other in @vintages {
+    name == vintage.name or not disagree_on_line(vintage, other)
+  }
+
+  claim if result is some(found) {
+    disagree_on_line(vintage, found) and any _, other in @vintages { identical(other, found) }
+  }
+
   if vintage.positions.is_empty() { return none }
   for name, other in @vintages {
     stays = name != vintage.name and not other.positions.is_empty()
@@ -42,6 +50,14 @@ pub fn Snapshot.conflict_with(self, vintage: Vintage) -> Vintage? {
   }
 
   none
+}
+
+// One bias would be applied to positions on two different lines.
+pub spec fn disagree_on_line(one: Vintage, other: Vintage) -> Bool {
+  one.source == other.source
+    and one.line != other.line
+    and one.positions.size > 0
+    and other.positions.size > 0
 }
 
 fn merge(edit biases: Biases, revised: Biases) {

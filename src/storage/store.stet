@@ -8,7 +8,7 @@ import bytes
 import error
 import io
 import tasks
-import model/history { History, is_in_force, is_prefix }
+import model/history { History, has_one_line_per_source, is_in_force, is_prefix }
 import model/records { Change, Name }
 import server/wal
 
@@ -109,6 +109,17 @@ fn append(edit history: History, take change: Change) -> Receipt {
   }
 
   claim if succeeds { is_in_force(change, history.changes[..result.revision]) }
+
+  // No record gives a source a second line, and nothing else is refused unless the disk fails.
+  claim before wal.write(_) {
+    if has_one_line_per_source(old history.changes) {
+      has_one_line_per_source(old history.changes + [change])
+    }
+  }
+
+  claim if has_one_line_per_source(old history.changes + [change]) {
+    succeeds or wal.write failed _ or wal.wait_synced returned false
+  }
 
   current = history.current()
   if change is :vintage(vintage) and current.conflict_with(vintage) is some(other) {
