@@ -6,6 +6,11 @@ import model/history { History }
 import model/records { Biases, Revision }
 import ./order
 
+const position_columns: List<Text> = [
+  "as_of", "transect", "status", "year", "vintage", "source", "line", "proxy_m", "bias_m",
+  "datum_m",
+]
+
 internal fn revisions(history: History, add: fn([u8]) fails io.Error) {
   add("revision,kind,vintage,source,line,year,rows\n")
   for index, change in history.changes {
@@ -39,12 +44,10 @@ internal fn positions(
   by_transect: Map<Str, List<Position>>,
   add: fn([u8]) fails io.Error,
 ) {
-  add("as_of,transect,status,year,vintage,source,line,proxy_m,bias_m,datum_m\n")
+  add(row(position_columns))
   for transect in order.sorted(by_transect.keys(), order.key) {
     found = by_transect[transect]
-    if found.is_empty() {
-      add(row(["{as_of}", transect, "unmapped", "", "", "", "", "", "", ""]))
-    }
+    if found.is_empty() { add(unmapped_row(as_of, transect)) }
 
     for position in found.sorted_by(it => (it.observed.year, it.observed.vintage)) {
       add(position_row(as_of, position))
@@ -52,7 +55,19 @@ internal fn positions(
   }
 }
 
+fn unmapped_row(as_of: Revision, transect: Str) -> Text {
+  claim any cells: List<Text> {
+    reads_as(result, cells) and shows_unmapped(cells, as_of, transect)
+  }
+
+  row(["{as_of}", transect, "unmapped", "", "", "", "", "", "", ""])
+}
+
 fn position_row(as_of: Revision, position: Position) -> Text {
+  claim any cells: List<Text> {
+    reads_as(result, cells) and shows_position(cells, as_of, position)
+  }
+
   seen = position.observed
   (status, bias, datum): (Str, Text, Text) = match position.correction {
     some(applied) => ("corrected", applied.bias.text(), applied.datum_text())
@@ -74,7 +89,71 @@ fn position_row(as_of: Revision, position: Position) -> Text {
 }
 
 fn row(cells: [Text]) -> Text {
+  claim if cells.size > 0 { reads_as(result, cells) }
+
+  proof if cells.size > 0 { a_row_reads_back(cells) }
   var writer = csv.Writer.for_programs(',', line_ending: :lf)
   writer.write_row(cells)
   writer.take_text()
 }
+
+proof fn a_row_reads_back(cells: [Text]) {
+  require cells.size > 0
+
+  claim reads_as(csv.format_row(cells, cells.size, ',') + "\n", cells)
+
+  line = csv.format_row(cells, cells.size, ',') + "\n"
+  prove every rest: List<u8> {
+    csv.is_next_row(cells, line + rest, ',', true)
+      and csv.after_records(line + rest, ',', true, 1) == rest
+  } by {
+    csv.row_round_trip(cells, ',', "\n", rest, true)
+  }
+}
+
+// Whatever follows this text, a CSV reader finds a row with just these cells, and then the rest.
+spec fn reads_as(text: [u8], cells: [Text]) -> Bool {
+  every rest: List<u8> {
+    csv.is_next_row(cells, text + rest, ',', true)
+      and csv.after_records(text + rest, ',', true, 1) == rest
+  }
+}
+
+// A position is called corrected, and has a datum_m, just if it has a bias.
+spec fn shows_position(cells: [Text], as_of: Revision, position: Position) -> Bool {
+  seen = position.observed
+  cells.size == position_columns.size
+    and cell(cells, "as_of") == signed_decimal(as_of)
+    and cell(cells, "transect") == seen.transect
+    and cell(cells, "year") == signed_decimal(seen.year)
+    and cell(cells, "vintage") == seen.vintage
+    and cell(cells, "source") == seen.source
+    and cell(cells, "line") == seen.line
+    and cell(cells, "proxy_m") == in_meters(seen.proxy.units)
+    and match position.correction {
+      some(applied) => cell(cells, "status") == "corrected"
+        and cell(cells, "bias_m") == in_meters(applied.bias.units)
+        and cell(cells, "datum_m") == in_meters(seen.proxy.units + applied.bias.units)
+      none => cell(cells, "status") == "uncorrected"
+        and cell(cells, "bias_m") == ""
+        and cell(cells, "datum_m") == ""
+    }
+}
+
+spec fn shows_unmapped(cells: [Text], as_of: Revision, transect: Str) -> Bool {
+  cells.size == position_columns.size
+    and cell(cells, "as_of") == signed_decimal(as_of)
+    and cell(cells, "transect") == transect
+    and cell(cells, "status") == "unmapped"
+    and every column in position_columns {
+      column is "as_of" | "transect" | "status" or cell(cells, column) == ""
+    }
+}
+
+// Returns the cell that's under this heading.
+spec fn cell(cells: [Text], column: Str) -> [u8]? {
+  at = try position_columns.find_where(heading => heading == column)
+  (try cells.get(at)).bytes
+}
+
+spec fn in_meters(millimeters: Int) -> [u8] { fixed_point_text(millimeters, 3) }
