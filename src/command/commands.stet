@@ -68,13 +68,13 @@ pub fn run(options: Options) {
     :revise_biases(file) => record(folder, :biases(read_csv(file, input.biases)))
     :positions(question) => {
       (revision, snapshot) = read_snapshot(folder, question.as_of)
-      print(add => reports.positions(revision, query.positions(snapshot, question.year), add))
+      print(() => reports.positions(revision, query.positions(snapshot, question.year)))
     }
     :biases(when) => {
       (revision, snapshot) = read_snapshot(folder, when.as_of)
-      print(add => reports.biases(revision, snapshot.biases, add))
+      print(() => reports.biases(revision, snapshot.biases))
     }
-    :revisions => print(add => reports.revisions(read_history(folder), add))
+    :revisions => print(() => reports.revisions(read_history(folder)))
   }
 }
 
@@ -94,7 +94,7 @@ fn read_csv<T: Owned>(file: cli.File, parse: fn(Str) -> T fails input.Invalid) -
 fn record(folder: Path, take change: Change) {
   receipt = store.record(folder, change) catch problem { fail explain(problem) }
   outcome = if receipt.is_new { "recorded" } else { "unchanged at" }
-  print(add => add("{outcome} revision {receipt.revision}\n"))
+  print(() => io.with_stdout(add => add("{outcome} revision {receipt.revision}\n")))
 }
 
 fn read_history(folder: Path) -> History {
@@ -110,8 +110,8 @@ fn read_snapshot(folder: Path, as_of: Revision?) -> (Revision, Snapshot) {
   (revision, snapshot)
 }
 
-fn print(write: fn(fn([u8]) fails io.Error) fails io.Error | Failure) {
-  io.with_stdout(write) catch io.Error(e) { fail Failure.trouble("the output is incomplete: {e}") }
+fn print(write: fn() fails io.Error | Failure) {
+  write() catch io.Error(e) { fail Failure.trouble("the output is incomplete: {e}") }
 }
 
 fn explain(problem: store.Problem) -> Failure {

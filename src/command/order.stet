@@ -18,8 +18,13 @@ internal fn key(name: Str) -> List<u8> {
 
 // This works out each item's key once, and not at every comparison.
 internal fn sorted<T: Copy, K: Ordered + Owned>(items: [T], key_of: fn(T) -> K) -> List<T> {
+  claim is_permutation(result, items)
+
   var keyed = List.filled_by(items.size, index => (key_of(items[index]), index))
+  spec unsorted = keyed
   keyed.sort()
+  prove identical(unsorted.map(((_, index)) => items[index]), items)
+  proof permutation_map(keyed, unsorted, ((_, index)) => items[index])
   keyed.map(((_, index)) => items[index])
 }
 

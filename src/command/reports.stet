@@ -1,9 +1,9 @@
-// Writes answers as CSV, a row at a time.
+// Prints answers as CSV, a few rows at a time.
 import csv
 import io
 import correction/datum { Position }
 import model/history { History }
-import model/records { Biases, Revision }
+import model/records { Biases, Change, Revision }
 import ./order
 
 const position_columns: List<Text> = [
@@ -11,48 +11,89 @@ const position_columns: List<Text> = [
   "datum_m",
 ]
 
-internal fn revisions(history: History, add: fn([u8]) fails io.Error) {
-  add("revision,kind,vintage,source,line,year,rows\n")
-  for index, change in history.changes {
-    add(row(match change {
-      :vintage(v) => [
-        "{index + 1}",
-        "vintage",
-        v.name,
-        v.source,
-        v.line,
-        "{v.year}",
-        "{v.positions.size}",
-      ]
-      :biases(biases) => ["{index + 1}", "biases", "", "", "", "", "{biases.size}"]
-    }))
-  }
+internal fn revisions(history: History) {
+  io.with_stdout(add => {
+    add("revision,kind,vintage,source,line,year,rows\n")
+    for index, change in history.changes { add(revision_row(index + 1, change)) }
+  })
 }
 
-internal fn biases(as_of: Revision, in_force: Biases, add: fn([u8]) fails io.Error) {
-  add("as_of,source,transect,bias_m\n")
-  for key in order.sorted(
-    in_force.keys(),
-    key => (order.key(key.source), order.key(key.transect)),
-  ) {
-    add(row(["{as_of}", key.source, key.transect, in_force[key].text()]))
-  }
+internal fn biases(as_of: Revision, in_force: Biases) {
+  keys = order.sorted(in_force.keys(), key => (order.key(key.source), order.key(key.transect)))
+  io.with_stdout(add => {
+    add("as_of,source,transect,bias_m\n")
+    for key in keys {
+      add(row(["{as_of}", key.source, key.transect, in_force[key].text()]))
+    }
+  })
 }
 
-internal fn positions(
-  as_of: Revision,
-  by_transect: Map<Str, List<Position>>,
-  add: fn([u8]) fails io.Error,
-) {
-  add(row(position_columns))
-  for transect in order.sorted(by_transect.keys(), order.key) {
-    found = by_transect[transect]
-    if found.is_empty() { add(unmapped_row(as_of, transect)) }
-
-    for position in found.sorted_by(it => (it.observed.year, it.observed.vintage)) {
-      add(position_row(as_of, position))
+internal fn positions(as_of: Revision, by_transect: Map<Str, List<Position>>) {
+  // It prints the header, and then each transect's rows once.
+  claim if succeeds {
+    any transects: List<Str> {
+      is_permutation(transects, by_transect.keys()) and has_printed(as_of, transects, by_transect)
     }
   }
+
+  print_transects(as_of, order.sorted(by_transect.keys(), order.key), by_transect)
+}
+
+fn print_transects(as_of: Revision, transects: [Str], by_transect: Map<Str, List<Position>>) {
+  claim if succeeds { has_printed(as_of, transects, by_transect) }
+
+  io.with_stdout(add => {
+    add(row(position_columns))
+    for transect in transects { add(transect_rows(as_of, transect, by_transect[transect])) }
+  })
+}
+
+spec fn has_printed(
+  as_of: Revision,
+  transects: [Str],
+  by_transect: Map<Str, List<Position>>,
+) -> Bool {
+  io.printed()
+    == row(position_columns).bytes
+      + transects.flat_map(transect => transect_rows(as_of, transect, by_transect[transect]).bytes)
+}
+
+fn revision_row(revision: Int, change: Change) -> Text {
+  row(match change {
+    :vintage(v) => [
+      "{revision}",
+      "vintage",
+      v.name,
+      v.source,
+      v.line,
+      "{v.year}",
+      "{v.positions.size}",
+    ]
+    :biases(biases) => ["{revision}", "biases", "", "", "", "", "{biases.size}"]
+  })
+}
+
+fn transect_rows(as_of: Revision, transect: Str, found: [Position]) -> Text {
+  // Each position has one row, and a transect is only called unmapped if it has none.
+  claim if found.is_empty() {
+    result == unmapped_row(as_of, transect)
+  } else {
+    any listed: List<Position> {
+      is_permutation(listed, found)
+        and result == listed.flat_map(position => position_row(as_of, position).bytes)
+    }
+  }
+
+  if found.is_empty() { return unmapped_row(as_of, transect) }
+  listed = found.sorted_by(it => (it.observed.year, it.observed.vintage))
+  var rows = ""
+  for done, position in listed {
+    invariant rows == listed[..done].flat_map(shown => position_row(as_of, shown).bytes)
+
+    rows.add(position_row(as_of, position))
+  }
+
+  rows
 }
 
 fn unmapped_row(as_of: Revision, transect: Str) -> Text {
