@@ -1,5 +1,10 @@
 import cli
 import command/commands { Options }
+import server/wal
+import storage/store
+
+// The claims on `store.record` cover every write to the log.
+claim never uses wal.write except [store.record]
 
 fn main() -> u8 {
   options = cli.read<Options>("shoreline") catch e { return cli.report(e) }

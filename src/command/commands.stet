@@ -5,7 +5,7 @@ import cli
 import io
 import system
 import correction/query
-import model/history { History }
+import model/history { History, is_state_after }
 import model/records { Change, Revision, Vintage, Year }
 import model/snapshot { Snapshot }
 import storage/store
@@ -58,6 +58,43 @@ pub type Failure =
   | trouble(Text)  // The store or the output couldn't be used.
 
 pub fn run(options: Options) {
+  // Only a load or a list of biases records anything, and that's what it was given.
+  claim before store.record(_, change) { is_asked_for(change, options.command) }
+  claim store.record.calls.size <= 1
+
+  // A query is of the year and the revision that were asked for, and its answer is what's printed.
+  claim before query.positions(snapshot, year) {
+    options.command is :positions(question)
+      and year == question.year
+      and is_state_as_of(snapshot, question.as_of)
+  }
+
+  claim before reports.positions(revision, printed) {
+    options.command is :positions(question)
+      and is_revision_for(revision, question.as_of)
+      and last query.positions returned answer
+      and identical(printed, answer)
+  }
+
+  claim before reports.biases(revision, printed) {
+    options.command is :biases(when)
+      and is_revision_for(revision, when.as_of)
+      and any read_snapshot(_, _) returned found {
+        is_state_as_of(found.1, when.as_of) and identical(printed, found.1.biases)
+      }
+  }
+
+  // The store is read at most once, and no command succeeds without doing its job.
+  claim store.read.calls.size <= 1
+  claim if succeeds {
+    match options.command {
+      :load(_, _, _) | :revise_biases(_) => record returned _
+      :positions(_) => reports.positions returned _ and reports.positions.calls.size == 1
+      :biases(_) => reports.biases returned _
+      :revisions => reports.revisions returned _
+    }
+  }
+
   folder = options.store.path()
   match options.command {
     :load(name, file, survey) => {
@@ -78,6 +115,31 @@ pub fn run(options: Options) {
   }
 }
 
+spec fn is_asked_for(change: Change, command: Command) -> Bool {
+  match (command, change) {
+    (:load(name, _, survey), :vintage(vintage)) => vintage.name == name
+      and vintage.source == survey.source
+      and vintage.line == survey.line
+      and vintage.year == survey.year
+      and any input.positions(_) returned positions { identical(vintage.positions, positions) }
+    (:revise_biases(_), :biases(biases)) => any input.biases(_) returned listed {
+      identical(biases, listed)
+    }
+    else => false
+  }
+}
+
+spec fn is_revision_for(revision: Int, as_of: Revision?) -> Bool {
+  any store.read(_) returned history { revision == (as_of else history.changes.size) }
+}
+
+spec fn is_state_as_of(snapshot: Snapshot, as_of: Revision?) -> Bool {
+  any store.read(_) returned history {
+    revision = as_of else history.changes.size
+    revision <= history.changes.size and is_state_after(snapshot, history.changes[..revision])
+  }
+}
+
 // Prints the failure, and returns its exit code. A wrong command line has the code 2.
 pub fn report(failure: Failure) -> u8 {
   match failure {
@@ -92,6 +154,19 @@ fn read_csv<T: Owned>(file: cli.File, parse: fn(Str) -> T fails input.Invalid) -
 }
 
 fn record(folder: Path, take change: Change) {
+  // The store's own receipt is printed, and nothing is printed without one.
+  claim before io.with_stdout(_) { store.record returned _ }
+  claim if succeeds {
+    any store.record(_, _) returned receipt {
+      io.printed()
+        == if receipt.is_new {
+          "recorded revision {receipt.revision}\n".bytes
+        } else {
+          "unchanged at revision {receipt.revision}\n".bytes
+        }
+    }
+  }
+
   receipt = store.record(folder, change) catch problem { fail explain(problem) }
   outcome = if receipt.is_new { "recorded" } else { "unchanged at" }
   print(() => io.with_stdout(add => add("{outcome} revision {receipt.revision}\n")))

@@ -13,8 +13,19 @@ PositionRow is csv.Csv
 BiasRow is csv.Csv
 
 internal fn positions(text: Str) -> Map<Name, ProxyMeters> {
+  // Every row is kept, and nothing else is.
+  claim if succeeds {
+    any rows<PositionRow>(_) returned read {
+      result.size == read.size and every row in read { result.get(row.transect) == row.proxy_m }
+    }
+  }
+
   var by_transect = Map<Name, ProxyMeters>()
-  for row in rows<PositionRow>(text) {
+  listed = rows<PositionRow>(text)
+  for done, row in listed {
+    invariant by_transect.size == done
+    invariant every kept in listed[..done] { by_transect.get(kept.transect) == kept.proxy_m }
+
     if by_transect.put(row.transect, row.proxy_m) is not none {
       fail Invalid { message: "transect {row.transect} has more than one position" }
     }
@@ -24,9 +35,20 @@ internal fn positions(text: Str) -> Map<Name, ProxyMeters> {
 }
 
 internal fn biases(text: Str) -> Biases {
+  // Every row is kept, and nothing else is.
+  claim if succeeds {
+    any rows<BiasRow>(_) returned read {
+      result.size == read.size and every row in read { result.get(row.key()) == row.bias_m }
+    }
+  }
+
   var by_key: Biases = Map()
-  for row in rows<BiasRow>(text) {
-    if by_key.put(BiasKey { source: row.source, transect: row.transect }, row.bias_m) is not none {
+  listed = rows<BiasRow>(text)
+  for done, row in listed {
+    invariant by_key.size == done
+    invariant every kept in listed[..done] { by_key.get(kept.key()) == kept.bias_m }
+
+    if by_key.put(row.key(), row.bias_m) is not none {
       fail Invalid {
         message: "source {row.source} has more than one bias on transect {row.transect}",
       }
@@ -34,6 +56,12 @@ internal fn biases(text: Str) -> Biases {
   }
 
   by_key
+}
+
+fn BiasRow.key(self) -> BiasKey {
+  claim result.source == @source and result.transect == @transect
+
+  BiasKey { source: @source, transect: @transect }
 }
 
 fn rows<T: csv.Csv + Owned>(text: Str) -> List<T> {

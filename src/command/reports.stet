@@ -20,11 +20,8 @@ internal fn revisions(history: History) {
 
 internal fn biases(as_of: Revision, in_force: Biases) {
   keys = order.sorted(in_force.keys(), key => (order.key(key.source), order.key(key.transect)))
-  io.with_stdout(add => {
-    add("as_of,source,transect,bias_m\n")
-    for key in keys {
-      add(row(["{as_of}", key.source, key.transect, in_force[key].text()]))
-    }
+  print_each("as_of,source,transect,bias_m\n", keys, key => {
+    row(["{as_of}", key.source, key.transect, in_force[key].text()])
   })
 }
 
@@ -36,15 +33,22 @@ internal fn positions(as_of: Revision, by_transect: Map<Str, List<Position>>) {
     }
   }
 
-  print_transects(as_of, order.sorted(by_transect.keys(), order.key), by_transect)
+  transects = order.sorted(by_transect.keys(), order.key)
+  print_each(
+    row(position_columns),
+    transects,
+    transect => transect_rows(as_of, transect, by_transect[transect]),
+  )
 }
 
-fn print_transects(as_of: Revision, transects: [Str], by_transect: Map<Str, List<Position>>) {
-  claim if succeeds { has_printed(as_of, transects, by_transect) }
+fn print_each<T>(header: Str, items: [T], rows_of: fn(T) -> Text) {
+  claim if succeeds {
+    io.printed() == header.bytes + items.flat_map(item => rows_of(item).bytes)
+  }
 
   io.with_stdout(add => {
-    add(row(position_columns))
-    for transect in transects { add(transect_rows(as_of, transect, by_transect[transect])) }
+    add(header)
+    for item in items { add(rows_of(item)) }
   })
 }
 

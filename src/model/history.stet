@@ -53,7 +53,7 @@ pub spec fn is_prefix(earlier: [Change], later: [Change]) -> Bool {
 
 // The snapshot has the last version of each vintage and bias that these changes record, and no
 // more.
-spec fn is_state_after(snapshot: Snapshot, changes: [Change]) -> Bool {
+pub spec fn is_state_after(snapshot: Snapshot, changes: [Change]) -> Bool {
   (every name: Name {
     identical(snapshot.vintages.get(name), last_vintage(changes, name))
   }) and (every key: BiasKey { snapshot.biases.get(key) == last_bias(changes, key) })
