@@ -109,6 +109,21 @@ test "a list with two biases for one source and transect is refused" with scenar
   })
 }
 
+test "a list of biases with one bad row records nothing" with scenarios {
+  (bad_row, message) = each(
+    ("photo,2,", "bias_m: is empty, but must be a number with at most 3 decimal places"),
+    ("photo,2,0.0005", "bias_m: must be a number with at most 3 decimal places"),
+    ("photo,2,-1000000000000.001", "bias_m: must be -1000000000000 to 1000000000000"),
+    (" ,2,5", "source: can't be blank"),
+    ("photo, ,5", "transect: can't be blank"),
+  )
+  with_tool(() => {
+    write_file("bad.csv", "source,transect,bias_m\nphoto,1,4\n{bad_row}\n")
+    expect run_command("store revise-biases bad.csv") == refusal("bad.csv: {message}, on line 3")
+    expect run_command("store revisions") == refusal("nothing has been recorded in that store")
+  })
+}
+
 const header = "as_of,transect,status,year,vintage,source,line,proxy_m,bias_m,datum_m"
 
 fn record_four_revisions() {
@@ -170,9 +185,26 @@ test "a name with a comma or a quote is written as it was read" with scenarios {
   })
 }
 
+test "names that differ only in case or leading zeros don't share a bias" with scenarios {
+  with_tool(() => {
+    write_file("chart.csv", "transect,proxy_m\nT1,1\nt1,2\nT01,3\n")
+    write_file("first.csv", "source,transect,bias_m\nchart,T1,10\nChart,t1,20\n")
+    _ = output_of(load_chart)
+    _ = output_of("store revise-biases first.csv")
+    expect output_of("store positions") == """
+      {header}
+      2,T1,corrected,1934,t-1934,chart,high-water,1.000,10.000,11.000
+      2,T01,uncorrected,1934,t-1934,chart,high-water,3.000,,
+      2,t1,uncorrected,1934,t-1934,chart,high-water,2.000,,
+
+      """
+  })
+}
+
+const load_dune = "store load dune chart.csv --source photo --line vegetation --year 1990"
+
 test "a source marks one line, so its bias isn't applied to another" with scenarios {
   with_tool(() => {
-    load_dune = "store load dune chart.csv --source photo --line vegetation --year 1990"
     _ = output_of(load_photo)
     expect run_command(load_dune) == refusal(
       "source photo marks the wet-dry line in air-1978; give another line its own source"
@@ -227,6 +259,23 @@ test "two commands at once act as if one ran after the other" with scenarios {
   with_tool(() => {
     if has_store { _ = output_of(load_chart) }
     check_concurrent(first.arguments, second.arguments, reads: reads)
+  })
+}
+
+test "two loads at once can't give a source two lines" with scenarios {
+  set_time_limit(120s)
+  with_tool(() => {
+    _ = output_of(load_chart)
+    check_concurrent(load_photo, load_dune, reads: reads)
+  })
+}
+
+test "a store that can't be used exits with 3, and isn't taken for an empty one" with scenarios {
+  command = each(load_chart, "store positions")
+  with_tool(() => {
+    write_file("store", "not a folder")
+    ran = run_command(command)
+    expect ran.exit_code == 3 and ran.stdout == "" and ran.stderr.contains("can't use the store")
   })
 }
 

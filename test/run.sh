@@ -35,6 +35,9 @@ as_of,transect,status,year,vintage,source,line,proxy_m,bias_m,datum_m
 END
 diff expected out
 
+# Only their owner can read the store's files.
+test "$(ls -l store | sed 1d | cut -c 1-10 | sort -u)" = '-rw-------'
+
 if [ -w /dev/full ]; then
   expect_exit 3 sh -c '"$PROGRAM" store positions > /dev/full'
   expect_text err 'the output is incomplete'

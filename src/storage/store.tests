@@ -37,3 +37,49 @@ test "a record that isn't a change makes the store damaged" {
   expect read("store") fails Problem.damaged(_)
   expect record("store", bias_of(7)) fails Problem.damaged(_)
 }
+
+fn three_revisions() -> List<Change> {
+  changes: List<Change> = [bias_of(5), bias_of(6), bias_of(7)]
+  for change in changes { _ = record("store", change) }
+  changes
+}
+
+// Harmless damage, as to the log's padding, may go unreported. But no revision may be lost or
+// changed.
+fn expect_intact_or_damaged(changes: [Change], damage: Str) {
+  history = read("store") catch problem {
+    expect (damage, problem) is (_, :damaged(_))
+    return
+  }
+
+  expect (damage, history.changes[..]) == (damage, changes)
+}
+
+test "no changed byte or lost end makes a closed store give another history" {
+  changes = three_revisions()
+  path = each("store/revisions.0", "store/revisions.1", "store/revisions.end")
+  saved = copy Fs.files[path]
+  for at in 0..saved.size {
+    var flipped = copy saved
+    flipped[at] ^= 1
+    Fs.files[path] = flipped
+    expect_intact_or_damaged(changes, "byte {at} is changed")
+    Fs.files[path] = copy saved[..at]
+    expect_intact_or_damaged(changes, "it ends at byte {at}")
+  }
+}
+
+test "a store that has lost either file of its log is damaged" {
+  _ = three_revisions()
+  io.remove(each("store/revisions.0", "store/revisions.1"))
+  expect read("store") fails Problem.damaged(_)
+  expect record("store", bias_of(8)) fails Problem.damaged(_)
+}
+
+test "a query can run beside another, and changes no file" {
+  changes = three_revisions()
+  before = copy Fs.files
+  _other_query = io.lock("store/", shared: true)
+  expect read("store").changes == changes
+  expect Fs.files == before
+}
