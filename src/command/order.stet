@@ -20,11 +20,18 @@ internal fn key(name: Str) -> List<u8> {
 internal fn sorted<T: Copy, K: Ordered + Owned>(items: [T], key_of: fn(T) -> K) -> List<T> {
   claim is_permutation(result, items)
 
-  var keyed = List.filled_by(items.size, index => (key_of(items[index]), index))
-  spec unsorted = keyed
+  pick_in_order(items, List.filled_by(items.size, index => (key_of(items[index]), index)))
+}
+
+// This is apart from `sorted` so that its proof doesn't have to look at how keys are made.
+fn pick_in_order<T: Copy, K: Ordered + Owned>(items: [T], take keyed: List<(K, Int)>) -> List<T> {
+  proved require keyed.size == items.size and every index, entry in keyed { entry.1 == index }
+  claim is_permutation(result, items)
+
   keyed.sort()
-  prove identical(unsorted.map(((_, index)) => items[index]), items)
-  proof permutation_map(keyed, unsorted, ((_, index)) => items[index])
+  prove is_permutation(keyed, old keyed)
+  prove identical((old keyed).map(((_, index)) => items[index]), items)
+  proof permutation_map(keyed, old keyed, ((_, index)) => items[index])
   keyed.map(((_, index)) => items[index])
 }
 

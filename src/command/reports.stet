@@ -33,7 +33,13 @@ internal fn positions(as_of: Revision, by_transect: Map<Str, List<Position>>) {
     }
   }
 
-  transects = order.sorted(by_transect.keys(), order.key)
+  print_transects(as_of, order.sorted(by_transect.keys(), order.key), by_transect)
+}
+
+fn print_transects(as_of: Revision, transects: [Str], by_transect: Map<Str, List<Position>>) {
+  proved require every transect in transects { by_transect.has(transect) }
+  claim if succeeds { has_printed(as_of, transects, by_transect) }
+
   print_each(
     row(position_columns),
     transects,
