@@ -29,7 +29,6 @@ fn pick_in_order<T: Copy, K: Ordered + Owned>(items: [T], take keyed: List<(K, I
   claim is_permutation(result, items)
 
   keyed.sort()
-  prove is_permutation(keyed, old keyed)
   prove identical((old keyed).map(((_, index)) => items[index]), items)
   proof permutation_map(keyed, old keyed, ((_, index)) => items[index])
   keyed.map(((_, index)) => items[index])
