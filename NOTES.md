@@ -15,7 +15,7 @@
    to it.
 2. A position that has no bias is never reported as datum-based.
 3. A query as of revision r sees exactly the vintages and biases recorded at or before r, in their
-   state at r. Nothing recorded later changes its answer.
+   state at r, and gives no position twice. Nothing recorded later changes its answer.
 4. After biases are merged, each source and transect has one bias, the newest, and none is lost.
 5. A crash loses no acknowledged revision, and no revision is ever half-applied.
 

@@ -68,20 +68,45 @@ load or a query for one year takes about a second and up to 600 MB.
 one can't be passed back to be corrected. It can't tell if someone types corrected numbers into a
 `proxy_m` column.
 
-**Proved:**
+**Proved of the answers:**
 - A datum position is the recorded raw position plus exactly one bias, that of its own source and
   transect. A position has one just if that bias exists.
 - The state as of revision r has the last version of each vintage and bias recorded at or before r,
-  and nothing else. Adding revisions doesn't change it.
+  and nothing else.
 - After a merge, each source and transect has its revised bias if there is one, and otherwise its
   prior one.
-- A query of that state finds every transect, and all the positions that were asked for and no others.
-- A revision reads back from its bytes as it was. It's written to the log as at most one record, and
-  recording succeeds only after the log then reports a sync.
+- A query of that state finds just the transects that its vintages cross, and just the positions that
+  were asked for, each once.
+- Adding revisions changes neither that state nor the query's answer.
+- `positions` asks about the year and the revision that it was given. If it succeeds, it has printed a
+  header, one row for each position in the answer, and an `unmapped` row for each transect that has
+  none. The order of the rows is only tested.
+- Each of those rows reads back as CSV, with each value under its own heading. It says `corrected` and
+  has a `datum_m` just if the position has a bias, and that number is `proxy_m` + `bias_m`.
+
+**Proved of the store:**
+- The change that's recorded has the command's options, and all of the decoded rows and no others.
+- It's written to the log as at most one record, which reads back as that change. It's called new, and
+  written, just if it wasn't in force already.
+- A receipt is printed only after the log reports that it has synced its newest record. The receipt's
+  number is the count of the records that were replayed, and the new one if there is one.
+- Replaying makes one revision of each record, in order, and skips none.
+- If each source marked one line before a record is written, each does after it. Once the log is open,
+  a change that keeps that rule fails only if the write or the sync does. The rule isn't checked again
+  when the log is replayed.
+
+These proofs stop at the log's library and the disk: that the log which a command opens holds the
+records that earlier commands wrote is only tested. None of them rules out a panic, or running out of
+memory.
 
 **Only tested:**
 - Crash safety as a whole, by simulated kills, power cuts and disk failures at each file operation,
   and by killing the real program.
-- Commands that run at once, and the reports of a damaged store.
-- Reading the command line and CSV, replaying the log, refusing a second line for a source, and
-  ordering and printing the rows. Whole answers are compared with a plain model on generated histories.
+- Commands that run at once, and the reports of a damaged store, with each byte of a small log changed
+  or cut off in turn.
+- Parsing the command line and CSV, opening the files that were named, accepting a valid file or query,
+  the messages and the exit codes.
+- The rows that `biases` and `revisions` print.
+
+On generated histories, every receipt, the refusals of a second line, and the whole output of
+`positions`, `biases` and `revisions` are compared with a plain model that numbers its own revisions.
