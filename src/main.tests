@@ -279,6 +279,11 @@ test "a store that can't be used exits with 3, and isn't taken for an empty one"
   })
 }
 
+fn expect_damaged(command: Str) {
+  ran = run_command(command)
+  expect ran.exit_code == 3 and ran.stdout == "" and ran.stderr.contains("the store is damaged")
+}
+
 // If the last revision were dropped quietly, its number would go to some other change.
 test "damage to the last revision is reported, and nothing is written over it" with scenarios {
   is_cut_short = each(false, true)
@@ -290,8 +295,7 @@ test "damage to the last revision is reported, and nothing is written over it" w
     if is_cut_short { log.truncate(at) } else { log[at] = 'x' }
     write_file("store/revisions.0", log)
     for command in ["store positions", "store revise-biases first.csv", "store revisions"] {
-      ran = run_command(command)
-      expect ran.exit_code == 3 and ran.stdout == "" and ran.stderr.contains("the store is damaged")
+      expect_damaged(command)
     }
 
     expect scenarios.read_file_bytes("store/revisions.0") == log
@@ -310,6 +314,28 @@ test "a store that has lost its log isn't taken for a new one" with scenarios {
 
     expect run_command("store positions") == damaged
     expect run_command(load_photo) == damaged
+  })
+}
+
+test "a store whose log files were emptied isn't taken for a new one" with scenarios {
+  command = each("store positions", load_photo)
+  with_tool(() => {
+    _ = output_of(load_chart)
+    write_file("store/revisions.0", "")
+    write_file("store/revisions.1", "")
+    expect_damaged(command)
+  })
+}
+
+test "a copy that stopped partway through the log isn't taken for a store" with scenarios {
+  command = each("copy revisions", "copy revise-biases first.csv")
+  with_tool(() => {
+    _ = output_of(load_chart)
+    _ = output_of(load_photo)
+    log = scenarios.read_file_bytes("store/revisions.0") else panic("the log is there")
+    at = log.find_bytes("air-1978") else panic("the vintage is in the log")
+    write_file("copy/revisions.0", log[..at])
+    expect_damaged(command)
   })
 }
 

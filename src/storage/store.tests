@@ -76,6 +76,15 @@ test "a store that has lost either file of its log is damaged" {
   expect record("store", bias_of(8)) fails Problem.damaged(_)
 }
 
+test "a power failure doesn't hide later damage to an acknowledged revision" {
+  _ = three_revisions()
+  Disk.restart(each(0..10))
+  at = Fs.files["store/revisions.0"].find_bytes(bytes.encode(bias_of(7)))
+    else panic("the last revision is in the log")
+  Fs.files["store/revisions.0"].truncate(at)
+  expect read("store") fails Problem.damaged(_)
+}
+
 test "a query can run beside another, and changes no file" {
   changes = three_revisions()
   before = copy Fs.files
