@@ -85,6 +85,96 @@ test "a power failure doesn't hide later damage to an acknowledged revision" {
   expect read("store") fails Problem.damaged(_)
 }
 
+type Harm = removed | emptied | cut_early | cut_late | zeroed
+
+fn harm(path: Text, kind: Harm) {
+  var contents = copy (Fs.files.get(path) else return)
+  used = (contents.find_last_where(byte => byte != 0) else 0) + 1
+  match kind {
+    :removed => {
+      _ = Fs.files.swap_remove(path)
+      return
+    }
+    :emptied => contents.clear()
+    :cut_early => contents.truncate(min(8, used - 1))
+    :cut_late => contents.truncate(used * 2 / 3)
+    :zeroed => contents = List.filled(contents.size, u8(0))
+  }
+
+  Fs.files[path] = contents
+}
+
+// Whichever files the store keeps.
+fn store_files() -> List<Text> { Fs.files.keys().sorted() }
+
+// Either every revision is still there and the next has a new number, or the store is refused by
+// both kinds of command, and left as it was for someone to mend.
+fn expect_no_number_is_reused(changes: [Change]) {
+  before = copy Fs.files
+  history = read("store") catch problem {
+    expect problem is :damaged(_)
+    expect record("store", bias_of(99)) fails Problem.damaged(_)
+    expect Fs.files == before
+    return
+  }
+
+  expect history.changes[..] == changes
+  expect record("store", bias_of(99)) == Receipt { revision: changes.size + 1, is_new: true }
+}
+
+// After a kill, the next writer moves the log to its other file.
+fn used_store(was_killed: Bool) -> List<Change> {
+  var changes = three_revisions()
+  if was_killed {
+    var log = wal.open_blocking("store", log_name, _ => true)
+    log.append(bytes.encode(bias_of(8)))
+    wal.ended(log)
+    _ = record("store", bias_of(9))
+    changes.append([bias_of(8), bias_of(9)])
+  }
+
+  changes
+}
+
+test "no number is reused after harm to any two files" {
+  changes = used_store(each(false, true))
+  files = store_files()
+  first = each(0..files.size)
+  for path in [files[first], files[each(first..files.size)]] { harm(path, each(Harm.all)) }
+  expect_no_number_is_reused(changes)
+}
+
+test "no number is reused in a copy that stopped, whatever order it took the files in" {
+  changes = used_store(each(false, true))
+  files = store_files()
+  unfinished = files[each(0..files.size)]
+  harm(unfinished, each(Harm.emptied, Harm.cut_early, Harm.cut_late))
+  for path in files {
+    if path != unfinished and each(false, true) { harm(path, :removed) }
+  }
+
+  expect_no_number_is_reused(changes)
+}
+
+test "no number is reused after a power failure and then harm to a file" {
+  changes = used_store(each(false, true))
+  Disk.restart(each(0..10))
+  files = store_files()
+  harm(files[each(0..files.size)], each(Harm.all))
+  expect_no_number_is_reused(changes)
+}
+
+test "no number is reused after a load that outlived a disk error, and then harm to a file" {
+  var changes = three_revisions()
+  Fs.failing_changes = [each(0..40)]
+  _ = record("store", bias_of(8)) catch _ { return }
+  changes.push(bias_of(8))
+  Fs.failing_changes = []
+  files = store_files()
+  harm(files[each(0..files.size)], each(Harm.all))
+  expect_no_number_is_reused(changes)
+}
+
 test "a query can run beside another, and changes no file" {
   changes = three_revisions()
   before = copy Fs.files
