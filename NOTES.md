@@ -40,6 +40,8 @@
 - Positions are listed by transect, year and vintage, and biases by source and transect. In the
   names of transects and sources, T2 comes before T10.
 - Commands on one store wait their turn, though queries can run together.
-- A store that has lost or damaged revisions is refused, and isn't rolled back. But if the command
-  that wrote the last revision didn't end cleanly, damage to it looks like a torn write, and it's dropped.
+- A store that has lost or damaged an acknowledged revision is refused, and isn't rolled back or
+  written to. That includes a copy that didn't finish. The file revisions.count says how many were
+  acknowledged, and if it's gone, only the log's own note of its length can show a loss. Damage to a
+  revision that was never acknowledged looks like a torn write, and it's dropped.
 - The store's files can be read only by the user who created them.

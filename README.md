@@ -91,9 +91,12 @@ one can't be passed back to be corrected. It can't tell if someone types correct
 - A receipt is printed only after the log reports that it has synced its newest record. The receipt's
   number is the count of the records that were replayed, and the new one if there is one.
 - Replaying makes one revision of each record, in order, and skips none.
+- The receipt's number is saved as the store's count before the receipt is printed. Every command
+  checks the log against the count, and nothing is answered or recorded if the log is shorter. Writing
+  and reading the count's file are only tested.
 - If each source marked one line before a record is written, each does after it. Once the log is open,
-  a change that keeps that rule fails only if the write or the sync does. The rule isn't checked again
-  when the log is replayed.
+  a change that keeps that rule is added unless the write or the sync fails. The rule isn't checked
+  again when the log is replayed.
 
 These proofs stop at the log's library and the disk: that the log which a command opens holds the
 records that earlier commands wrote is only tested. None of them rules out a panic, or running out of
@@ -103,7 +106,7 @@ memory.
 - Crash safety as a whole, by simulated kills, power cuts and disk failures at each file operation,
   and by killing the real program.
 - Commands that run at once, and the reports of a damaged store, with each byte of a small log changed
-  or cut off in turn.
+  or cut off in turn, any two files harmed together, and a copy stopped at each file.
 - Parsing the command line and CSV, opening the files that were named, accepting a valid file or query,
   the messages and the exit codes.
 - The rows that `biases` and `revisions` print.

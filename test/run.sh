@@ -38,6 +38,11 @@ diff expected out
 # Only their owner can read the store's files.
 test "$(ls -l store | sed 1d | cut -c 1-10 | sort -u)" = '-rw-------'
 
+# If their owner shares them, a later command doesn't take that back.
+chmod 640 store/*
+expect_exit 0 "$PROGRAM" store revise-biases biases.csv
+test "$(ls -l store | sed 1d | cut -c 1-10 | sort -u)" = '-rw-r-----'
+
 if [ -w /dev/full ]; then
   expect_exit 3 sh -c '"$PROGRAM" store positions > /dev/full'
   expect_text err 'the output is incomplete'

@@ -2,6 +2,10 @@
 //
 // A record is written whole or not at all, so a revision is too. The log is never checkpointed,
 // since any past revision may be asked for.
+//
+// A log that has lost its end looks like a shorter log, and the note of its length that it keeps in
+// its .end file isn't synced. So the store keeps its own count of the revisions that it has
+// acknowledged, and refuses a log that has fewer.
 pub module
 
 import bytes
@@ -13,6 +17,8 @@ import model/records { Change, Name }
 import server/wal
 
 const log_name = "revisions"
+const log_files: List<Text> = ["{log_name}.0", "{log_name}.1"]
+const count_name = "revisions.count"
 
 // The revision that a change is in force at. It isn't new if the store had the change already.
 pub data Receipt { revision: Size, is_new: Bool }
@@ -34,26 +40,25 @@ pub fn read(folder: Path) -> History {
   claim if succeeds { result.changes.size <= replay.calls.size }
   claim if succeeds { result.changes.size >= replay.calls.size }
   claim if succeeds { keeps_what_was_replayed(result) }
+  claim if succeeds { has_all_acknowledged(result) }
 
-  var history = History.empty()
-  {
-    _lock = io.lock("{folder}/", shared: true)
-    check_files(folder)
-
-    // A writer that was killed may have left a record that isn't on disk yet. If a query saw it and
-    // then the power failed, its revision number would go to some other change.
-    io.sync_tree(folder)
-    wal.read(folder, log_name, record => replay(edit history, record))
-  } catch e {
-    fail match e {
-      io.Error { reason: :missing, .. } | error.Error { cause: :missing, .. } =>
-        Problem.no_revisions
-      io.Error(failure) => Problem.unavailable("{failure}")
-      error.Error(failure) => problem_with_log(failure)
-      Problem(problem) => problem
-    }
+  _lock = io.lock("{folder}/", shared: true) catch e {
+    fail if e.reason is :missing { Problem.no_revisions } else { Problem.unavailable("{e}") }
   }
 
+  acknowledged = acknowledged_in(folder)
+
+  // A writer that was killed may have left a record that isn't on disk yet. If a query saw it and
+  // then the power failed, its revision number would go to some other change.
+  io.sync_tree(folder) catch e { fail Problem.unavailable("{e}") }
+  var history = History.empty()
+  wal.read(folder, log_name, record => replay(edit history, record)) catch e {
+    if e.cause is not :missing { fail problem_with_log(e) }
+    check_none_lost(0, acknowledged)
+    fail Problem.no_revisions
+  }
+
+  check_none_lost(history.latest(), acknowledged)
   if history.latest() == 0 { fail Problem.no_revisions }
   history
 }
@@ -67,6 +72,12 @@ pub fn record(folder: Path, take change: Change) -> Receipt {
   claim before wal.wait_synced(number) { last wal.last_seq returned newest and number == newest }
   claim before wal.write(_) { wal.last_seq never called }
 
+  // The count never runs ahead of the disk or behind a receipt.
+  claim before save_count(_, _) { last wal.wait_synced returned true }
+  claim if succeeds {
+    last save_count(_, count) returned _ and count == result.revision
+  }
+
   // A revision is one record, which holds the change that was asked for.
   claim wal.write.calls.size <= 1
   claim if succeeds and result.is_new { wal.write returned _ }
@@ -77,6 +88,7 @@ pub fn record(folder: Path, take change: Change) -> Receipt {
   claim before append(history, asked) {
     history.changes.size == replay.calls.size
       and keeps_what_was_replayed(history)
+      and has_all_acknowledged(history)
       and identical(asked, change)
   }
 
@@ -85,14 +97,19 @@ pub fn record(folder: Path, take change: Change) -> Receipt {
   claim if succeeds { wal.write.calls.size == Int(result.is_new) }
 
   _lock = create_and_lock(folder) catch e { fail Problem.unavailable("{e}") }
-  check_files(folder)
+  acknowledged = acknowledged_in(folder)
+
+  // Opening the log cuts off what it can't read, so a damaged one has to be refused before that.
+  check_none_lost(count_records(folder), acknowledged)
+  create_count(folder) catch e { fail Problem.unavailable("{e}") }
   var history = History.empty()
   var log = wal.open(folder, log_name, record => replay(edit history, record)) catch e {
     fail problem_with_log(e)
   }
 
+  check_none_lost(history.latest(), acknowledged)
   log.disable_checkpoints()
-  with wal.Wal = edit log {
+  receipt = with wal.Wal = edit log {
     // The writer closes the log when it's canceled, and notes its length. A BlockingLog doesn't, so
     // it would take damage to the last revision for a torn write, and use that number again.
     tasks.cancel_when(
@@ -100,6 +117,9 @@ pub fn record(folder: Path, take change: Change) -> Receipt {
       () => wal.run_writer(_ => false, _ => false),
     )
   }
+
+  save_count(folder, receipt.revision) catch _ { fail Problem.unconfirmed }
+  receipt
 }
 
 fn append(edit history: History, take change: Change) -> Receipt {
@@ -142,14 +162,74 @@ fn create_and_lock(folder: Path) -> io.Lock {
   io.lock("{folder}/")
 }
 
-// The log takes missing files to mean a new store. But its .end file shows that it has been used,
-// and starting afresh would give old revision numbers to new changes.
-fn check_files(folder: Path) {
-  names = io.list_names(folder) catch e { fail Problem.unavailable("{e}") }
-  if not names.has("{log_name}.end") { return }
-  for name in ["{log_name}.0", "{log_name}.1"] {
-    if not names.has(name) { fail Problem.damaged("{name} is missing") }
+// Returns how many revisions the log has to have, as far as the folder shows.
+fn acknowledged_in(folder: Path) -> Size {
+  {
+    has_end = io.exists("{folder}/{log_name}.end")
+    if has_end { check_used_log(folder) }
+    if io.exists("{folder}/{count_name}") { return read_count(folder) }
+
+    // The count is made before the log. A store from before there were counts has the .end file.
+    if not has_end and log_files.any(name => io.exists("{folder}/{name}")) {
+      fail Problem.damaged("{count_name} is missing")
+    }
+
+    0
+  } catch io.Error(e) {
+    fail Problem.unavailable("{e}")
   }
+}
+
+// The log takes missing or empty files to mean a new store, even if its .end file is there.
+fn check_used_log(folder: Path) {
+  var size = 0
+  for name in log_files {
+    size += (io.stat("{folder}/{name}") else fail Problem.damaged("{name} is missing")).size
+  }
+
+  if size == 0 { fail Problem.damaged("its log is empty") }
+}
+
+fn read_count(folder: Path) -> Size {
+  parse_count(io.read("{folder}/{count_name}"))
+    else fail Problem.damaged("{count_name} doesn't hold a number")
+}
+
+// The line's end shows that no digit was cut off.
+fn parse_count(line: [u8]) -> Size? {
+  digits = try line.strip_suffix("\n")
+  Size.of(try digits.parse_digits(10))
+}
+
+// It's private like the log, and later saves keep whatever mode its owner gives it.
+fn create_count(folder: Path) {
+  if not io.exists("{folder}/{count_name}") { io.save_private("{folder}/{count_name}", "0\n") }
+}
+
+fn save_count(folder: Path, count: Size) { io.save("{folder}/{count_name}", "{count}\n") }
+
+fn count_records(folder: Path) -> Size {
+  var count: Size = 0
+  wal.read(folder, log_name, _ => {
+    count += 1
+    true
+  }) catch e {
+    if e.cause is not :missing { fail problem_with_log(e) }
+  }
+
+  count
+}
+
+fn check_none_lost(found: Size, acknowledged: Size) {
+  claim succeeds == (found >= acknowledged)
+
+  if found < acknowledged {
+    fail Problem.damaged("it has {found} of the {acknowledged} revisions that were acknowledged")
+  }
+}
+
+spec fn has_all_acknowledged(history: History) -> Bool {
+  any acknowledged_in(_) returned acknowledged { history.changes.size >= acknowledged }
 }
 
 // Each record that was replayed is still in the place where `replay` put it.

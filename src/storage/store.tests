@@ -3,6 +3,8 @@ import model/records { BiasKey, BiasMeters }
 
 with Fs, Disk, FileInfo, FileControl = FakeDisk.new()
 
+const count_path = "store/revisions.count"
+
 fn bias_of(meters: BiasMeters) -> Change {
   :biases(Map.of_pairs([(BiasKey { source: "photo", transect: "1" }, meters)]))
 }
@@ -29,8 +31,8 @@ test "an acknowledged revision survives a power failure" {
 
 // If it were skipped, each later revision would take the number of the one before it.
 test "a record that isn't a change makes the store damaged" {
+  _ = record("store", bias_of(5))
   var log = wal.open_blocking("store", log_name, _ => true)
-  log.append(bytes.encode(bias_of(5)))
   log.append("not a change")
   log.append(bytes.encode(bias_of(6)))
   wal.ended(log)
@@ -57,7 +59,7 @@ fn expect_intact_or_damaged(changes: [Change], damage: Str) {
 
 test "no changed byte or lost end makes a closed store give another history" {
   changes = three_revisions()
-  path = each("store/revisions.0", "store/revisions.1", "store/revisions.end")
+  path = each("store/revisions.0", "store/revisions.1", "store/revisions.end", count_path)
   saved = copy Fs.files[path]
   for at in 0..saved.size {
     var flipped = copy saved
@@ -173,6 +175,22 @@ test "no number is reused after a load that outlived a disk error, and then harm
   files = store_files()
   harm(files[each(0..files.size)], each(Harm.all))
   expect_no_number_is_reused(changes)
+}
+
+test "a store from before there were counts is read, and its next command gives it one" {
+  changes = three_revisions()
+  _ = Fs.files.swap_remove(count_path)
+  expect read("store").changes == changes
+  expect record("store", bias_of(7)) == Receipt { revision: 3, is_new: false }
+  expect Fs.files[count_path] == "3\n".bytes
+}
+
+test "a store with no count is damaged if its log was emptied" {
+  _ = three_revisions()
+  _ = Fs.files.swap_remove(count_path)
+  for name in log_files { harm("store/{name}", :emptied) }
+  expect read("store") fails Problem.damaged(_)
+  expect record("store", bias_of(8)) fails Problem.damaged(_)
 }
 
 test "a query can run beside another, and changes no file" {
