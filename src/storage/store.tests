@@ -200,3 +200,31 @@ test "a query can run beside another, and changes no file" {
   expect read("store").changes == changes
   expect Fs.files == before
 }
+
+test "a finished store can be queried on a disk that can't sync, such as a read-only image" {
+  changes = three_revisions()
+  Fs.syncs_before_failure = 0
+  expect read("store").changes == changes
+}
+
+// Leaves a record in the log that's neither synced nor acknowledged.
+fn kill_while_recording(change: Change) {
+  var log = wal.open("store", log_name, _ => true)
+  with wal.Wal = edit log { _ = wal.write(bytes.encode(change)) }
+  wal.crashed(log)
+}
+
+fn syncs_in_a_query() -> Int {
+  before = Fs.changes_tried
+  _ = read("store")
+  Fs.changes_tried - before
+}
+
+// One that belongs to someone else couldn't be opened, and would stop the query.
+test "a query doesn't sync other files in the store's folder" {
+  _ = three_revisions()
+  if each(false, true) { kill_while_recording(bias_of(8)) }
+  alone = syncs_in_a_query()
+  Fs.files["store/notes"] = []
+  expect syncs_in_a_query() == alone
+}
