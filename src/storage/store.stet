@@ -34,6 +34,12 @@ pub type Problem =
 pub fn read(folder: Path) -> History {
   claim before wal.read(_, _, _) { io.sync_tree returned _ }
 
+  // It only reads and locks, unless it has found a revision that may not be on disk yet.
+  claim never uses files except [files.read, io.lock, io.sync]
+  claim before io.sync(_) {
+    any acknowledged_in(_) returned acknowledged { replay.calls.size > acknowledged }
+  }
+
   // Revision r is the log's rth record, and no record is skipped.
   claim before replay(history, _) { history.changes.size == replay.calls.size }
   claim if succeeds { wal.read returned _ and replay never returned false }
