@@ -40,6 +40,8 @@
 - Positions are listed by transect, year and vintage, and biases by source and transect. In the
   names of transects and sources, T2 comes before T10.
 - Commands on one store wait their turn, though queries can run together.
+- A query changes no file, and can read a store on a read-only disk if its last load finished. Other
+  files may share the store's folder.
 - A store that has lost or damaged an acknowledged revision is refused, and isn't rolled back or
   written to. That includes a copy that didn't finish. The file revisions.count says how many were
   acknowledged, and if it's gone, only the log's own note of its length can show a loss. Damage to a

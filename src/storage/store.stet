@@ -32,7 +32,14 @@ pub type Problem =
 
 // Reads every revision, and changes nothing.
 pub fn read(folder: Path) -> History {
-  claim before wal.read(_, _, _) { io.sync_tree returned _ }
+  // A revision that it returns was either acknowledged, or has now been synced.
+  claim if succeeds {
+    any acknowledged_in(_) returned acknowledged {
+      result.changes.size <= acknowledged or io.sync.calls.size == log_files.size
+    }
+  }
+
+  claim if succeeds { io.sync never failed _ }
 
   // It only reads and locks, unless it has found a revision that may not be on disk yet.
   claim never uses files except [files.read, io.lock, io.sync]
@@ -53,10 +60,6 @@ pub fn read(folder: Path) -> History {
   }
 
   acknowledged = acknowledged_in(folder)
-
-  // A writer that was killed may have left a record that isn't on disk yet. If a query saw it and
-  // then the power failed, its revision number would go to some other change.
-  io.sync_tree(folder) catch e { fail Problem.unavailable("{e}") }
   var history = History.empty()
   wal.read(folder, log_name, record => replay(edit history, record)) catch e {
     if e.cause is not :missing { fail problem_with_log(e) }
@@ -66,6 +69,15 @@ pub fn read(folder: Path) -> History {
 
   check_none_lost(history.latest(), acknowledged)
   if history.latest() == 0 { fail Problem.no_revisions }
+
+  // A writer that was killed may have left a record that isn't on disk yet. If a query saw it and
+  // then the power failed, its revision number would go to some other change.
+  if history.latest() > acknowledged {
+    for name in log_files {
+      io.sync("{folder}/{name}") catch e { fail Problem.unavailable("{e}") }
+    }
+  }
+
   history
 }
 

@@ -228,3 +228,19 @@ test "a query doesn't sync other files in the store's folder" {
   Fs.files["store/notes"] = []
   expect syncs_in_a_query() == alone
 }
+
+test "a revision that a query has shown survives a power failure, though its writer was killed" {
+  var changes = used_store(each(false, true))
+  kill_while_recording(bias_of(10))
+  changes.push(bias_of(10))
+  expect read("store").changes == changes
+  Disk.restart(each(0..10))
+  expect read("store").changes == changes
+}
+
+test "a query doesn't show a revision that it couldn't sync" {
+  _ = three_revisions()
+  kill_while_recording(bias_of(8))
+  Fs.syncs_before_failure = each(0, 1)
+  expect read("store") fails Problem.unavailable(_)
+}
