@@ -75,6 +75,23 @@ test "a vintage with one bad row records nothing" with scenarios {
   })
 }
 
+// R writes 100000 the first way, and NumPy writes every number the second way.
+test "a distance may have an exponent" with scenarios {
+  with_tool(() => {
+    write_file("chart.csv", "transect,proxy_m\n1,1e+05\n2,1.305000000000000000e+02\n3,15e-1\n")
+    write_file("first.csv", "source,transect,bias_m\nchart,2,-1.25E+01\n")
+    _ = output_of(load_chart)
+    _ = output_of("store revise-biases first.csv")
+    expect output_of("store positions") == """
+      {header}
+      2,1,uncorrected,1934,t-1934,chart,high-water,100000.000,,
+      2,2,corrected,1934,t-1934,chart,high-water,130.500,-12.500,118.000
+      2,3,uncorrected,1934,t-1934,chart,high-water,1.500,,
+
+      """
+  })
+}
+
 test "biases are merged, and can be listed as of any revision" with scenarios {
   with_tool(() => {
     expect output_of("store revise-biases first.csv") == "recorded revision 1\n"
