@@ -28,7 +28,7 @@
   raw positions, and never its corrected ones.
 - Names are compared exactly, so `T1`, `t1` and `T01` are three transects.
 - A distance is never rounded. One with more than three decimal places, or beyond 10^12 m either
-  way, is refused.
+  way, is refused. It may have an exponent, as in 1.305e+02.
 - A source marks one line. A vintage is refused if another that has positions gives its source a
   different line, since one bias can't be right for both.
 - Loading a file with only a header empties a vintage, which takes it back from that revision on. A

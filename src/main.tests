@@ -47,13 +47,18 @@ test "a vintage with one bad row records nothing" with scenarios {
     ("transect,proxy_m\n1,5\n1,6\n", "transect 1 has more than one position"),
     (
       "transect,proxy_m\n1,5\n2,\n",
-      "proxy_m: is empty, but must be a number with at most 3 decimal places, on line 3",
+      "proxy_m: must be a number with at most 3 decimal places, on line 3",
     ),
     ("transect,proxy_m\n1,5\n ,6\n", "transect: can't be blank, on line 3"),
     (
       "transect,proxy_m\n1,5.0001\n",
       "proxy_m: must be a number with at most 3 decimal places, on line 2",
     ),
+    (
+      "transect,proxy_m\n1,1.00001e1\n",
+      "proxy_m: must be a number with at most 3 decimal places, on line 2",
+    ),
+    ("transect,proxy_m\n1,-1e13\n", "proxy_m: must be -1000000000000 to 1000000000000, on line 2"),
     (
       "transect,proxy_m\n1,1000000000000.001\n",
       "proxy_m: must be -1000000000000 to 1000000000000, on line 2",
@@ -128,7 +133,7 @@ test "a list with two biases for one source and transect is refused" with scenar
 
 test "a list of biases with one bad row records nothing" with scenarios {
   (bad_row, message) = each(
-    ("photo,2,", "bias_m: is empty, but must be a number with at most 3 decimal places"),
+    ("photo,2,", "bias_m: must be a number with at most 3 decimal places"),
     ("photo,2,0.0005", "bias_m: must be a number with at most 3 decimal places"),
     ("photo,2,-1000000000000.001", "bias_m: must be -1000000000000 to 1000000000000"),
     (" ,2,5", "source: can't be blank"),

@@ -6,17 +6,34 @@ internal data Invalid { message: Text }
 
 // The column is proxy_m, as in the output of `positions`. So if that output is loaded again, it's
 // the raw positions that are read, and not the corrected ones beside them.
-data PositionRow { transect: Name, proxy_m: ProxyMeters }
-data BiasRow { source: Name, transect: Name, bias_m: BiasMeters }
+data PositionRow { transect: Name, proxy_m: InRange }
+data BiasRow { source: Name, transect: Name, bias_m: InRange }
 
 PositionRow is csv.Csv
 BiasRow is csv.Csv
+
+// A cell is read through this type, because csv's own reading of a Decimal refuses 1e+05.
+type Distance { meters: Meters }
+type Meters = Decimal(3)
+
+type InRange = Distance
+  where -1_000_000_000_000 <= it.meters <= 1_000_000_000_000,
+    "must be -1000000000000 to 1000000000000"
+
+Distance is Shown {
+  fn text(self) -> Text { @meters.text() }
+}
+
+Distance is FromText {
+  misfit = "must be a number with at most 3 decimal places"
+  fn read(text: Str) -> Distance? { Distance { meters: try Meters.read(text) } }
+}
 
 internal fn positions(text: Str) -> Map<Name, ProxyMeters> {
   // Every row is kept, and nothing else is.
   claim if succeeds {
     any rows<PositionRow>(_) returned read {
-      result.size == read.size and every row in read { result.get(row.transect) == row.proxy_m }
+      result.size == read.size and every row in read { result.get(row.transect) == row.proxy() }
     }
   }
 
@@ -24,9 +41,9 @@ internal fn positions(text: Str) -> Map<Name, ProxyMeters> {
   listed = rows<PositionRow>(text)
   for done, row in listed {
     invariant by_transect.size == done
-    invariant every kept in listed[..done] { by_transect.get(kept.transect) == kept.proxy_m }
+    invariant every kept in listed[..done] { by_transect.get(kept.transect) == kept.proxy() }
 
-    if by_transect.put(row.transect, row.proxy_m) is not none {
+    if by_transect.put(row.transect, row.proxy()) is not none {
       fail Invalid { message: "transect {row.transect} has more than one position" }
     }
   }
@@ -38,7 +55,7 @@ internal fn biases(text: Str) -> Biases {
   // Every row is kept, and nothing else is.
   claim if succeeds {
     any rows<BiasRow>(_) returned read {
-      result.size == read.size and every row in read { result.get(row.key()) == row.bias_m }
+      result.size == read.size and every row in read { result.get(row.key()) == row.bias() }
     }
   }
 
@@ -46,9 +63,9 @@ internal fn biases(text: Str) -> Biases {
   listed = rows<BiasRow>(text)
   for done, row in listed {
     invariant by_key.size == done
-    invariant every kept in listed[..done] { by_key.get(kept.key()) == kept.bias_m }
+    invariant every kept in listed[..done] { by_key.get(kept.key()) == kept.bias() }
 
-    if by_key.put(row.key(), row.bias_m) is not none {
+    if by_key.put(row.key(), row.bias()) is not none {
       fail Invalid {
         message: "source {row.source} has more than one bias on transect {row.transect}",
       }
@@ -56,6 +73,18 @@ internal fn biases(text: Str) -> Biases {
   }
 
   by_key
+}
+
+fn PositionRow.proxy(self) -> ProxyMeters {
+  claim result.units == @proxy_m.meters.units
+
+  ProxyMeters.units(@proxy_m.meters.units)
+}
+
+fn BiasRow.bias(self) -> BiasMeters {
+  claim result.units == @bias_m.meters.units
+
+  BiasMeters.units(@bias_m.meters.units)
 }
 
 fn BiasRow.key(self) -> BiasKey {
