@@ -8,7 +8,18 @@
   how far the datum line lies seaward of the proxy line, and so datum = proxy + bias.
 - **May a revision that was never acknowledged survive a crash?** A crash can fall between the write
   and the acknowledgment, so here the one revision in flight may survive, whole. Every acknowledged
-  revision survives, which is more than the prefix that the spec asks for.
+  revision survives, which is more than the prefix that the spec asks for. Queries show the survivor,
+  so it could be published. If it's then damaged before another load has succeeded, it's dropped and
+  its number is used again. The alternative is to hide it until a load has confirmed it.
+- **Should a source keep its biases when its line changes?** Here it does, so that a mistyped line can
+  be mended. But reloading a source's only vintage as `vegetation` applies its wet-dry biases to it,
+  with no warning. The alternative is to refuse another line for a source that has biases.
+- **Should a file's own `source`, `line` or `year` column have to match the options?** Here they're
+  ignored. So output of `positions` that mixes sources can be loaded under one, and gets that one's biases.
+- **Should a file have to end with a line break?** Here it needn't, as CSV allows. So a file that was cut
+  off in its last number, at `14` of `140.5`, is loaded as it stands.
+- **Should names that look alike be refused?** Here `T1` with a no-break space after it is another
+  transect, so a revised bias that's spelled that way leaves the old one in force, with no warning.
 
 ## Rules that must always hold
 1. A position is corrected at most once. A revised bias takes the old one's place, and never adds
@@ -23,16 +34,17 @@
 - A load or a list of biases that would change nothing records no revision, and prints
   `unchanged at revision N`.
 - One bad row refuses a whole file. That includes a blank cell, and a second row for the same
-  transect, or for the same source and transect in a list of biases.
-- Cells are trimmed, and other columns are ignored. So loading the output of `positions` reads its
-  raw positions, and never its corrected ones.
+  transect, or for the same source and transect in a list of biases. A row that's empty, or has only
+  commas, is skipped.
+- Cells are trimmed of spaces and tabs, and other columns are ignored. So loading the output of
+  `positions` reads its raw positions, and never its corrected ones.
 - Names are compared exactly, so `T1`, `t1` and `T01` are three transects.
 - A distance is never rounded. One with more than three decimal places, or beyond 10^12 m either
   way, is refused. It may have an exponent, as in 1.305e+02.
 - A source marks one line. A vintage is refused if another that has positions gives its source a
   different line, since one bias can't be right for both.
-- Loading a file with only a header empties a vintage, which takes it back from that revision on. A
-  bias can be revised, but not removed.
+- Loading a file with only a header empties a vintage, which takes it back from that revision on. If
+  no vintage has that name, it records a new, empty one. A bias can be revised, but not removed.
 - A bias may be recorded before its source or transect has any vintage. It applies to every vintage
   of that source, whenever it was loaded.
 - Revision 0 is the empty start. A query as of a revision that doesn't exist yet is refused, and so

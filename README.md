@@ -33,7 +33,8 @@ Without `--as-of`, transect 1 has the revised bias, and stands at 140.500.
 
 ## Commands
 
-Each begins `shoreline STORE`, where STORE is a folder that the first revision creates.
+Each begins `shoreline STORE`, where STORE is a folder that the first revision creates. To back it
+up or restore it, copy all of its files while nothing is being recorded.
 
 | Command | What it does |
 |-|-|
