@@ -240,6 +240,51 @@ test "a source marks one line, so its bias isn't applied to another" with scenar
   })
 }
 
+const photo_keeps_its_line =
+  "source photo has biases for the wet-dry line; use a new source name for another line"
+
+test "a source with a bias keeps its line, whatever has become of its vintage" with scenarios {
+  // The vintage is left in force, emptied under the other line, or given to another source.
+  meanwhile = each(
+    "store revisions",
+    "store load air-1978 empty.csv --source photo --line vegetation --year 1978",
+    "store load air-1978 chart.csv --source chart --line high-water --year 1978",
+  )
+  other_line = each(load_photo.replace("wet-dry", "vegetation"), load_dune)
+  with_tool(() => {
+    write_file("empty.csv", "transect,proxy_m\n")
+    _ = output_of(load_photo)
+    _ = output_of("store revise-biases first.csv")
+    _ = output_of(meanwhile)
+    before = output_of("store revisions")
+    expect run_command(other_line) == refusal(photo_keeps_its_line)
+    expect output_of("store revisions") == before
+    _ = output_of(other_line.replace("--source photo", "--source plants"))
+    _ = output_of(load_photo)
+  })
+}
+
+test "a source's line is its latest, and is fixed by any bias, even a later 0" with scenarios {
+  with_tool(() => {
+    _ = output_of(load_photo.replace("wet-dry", "vegetation"))
+    _ = output_of(load_photo)
+    write_file("photo.csv", "transect,proxy_m\n")
+    _ = output_of(load_photo)
+    write_file("first.csv", "source,transect,bias_m\nphoto,unmapped,0\n")
+    _ = output_of("store revise-biases first.csv")
+    expect run_command(load_dune) == refusal(photo_keeps_its_line)
+  })
+}
+
+test "a source that has a bias, but has never had positions, takes any line" with scenarios {
+  with_tool(() => {
+    _ = output_of("store revise-biases first.csv")
+    write_file("photo.csv", "transect,proxy_m\n")
+    _ = output_of(load_photo)
+    expect output_of(load_dune) == "recorded revision 3\n"
+  })
+}
+
 test "a wrong command line exits with 2" with scenarios {
   with_tool(() => {
     expect run_command("store load a chart.csv --source chart --year 1934").exit_code == 2
