@@ -449,8 +449,9 @@ fn take_steps(steps: [Step]) -> PlainStore {
 
     ran = send(request, step is :repeat(_))
     match model.submit(request) {
-      some(receipt) => expect ran.exit_code == 0 and ran.stdout == receipt
-      none => expect ran.exit_code == 1 and ran.stdout == "" and ran.stderr.contains(" marks the ")
+      :receipt(receipt) => expect ran.exit_code == 0 and ran.stdout == receipt
+      :refusal(words) =>
+        expect ran.exit_code == 1 and ran.stdout == "" and ran.stderr.contains(words)
     }
 
     sent.push(request)
@@ -484,5 +485,23 @@ test "every receipt, and every answer as of each revision, matches the model" (
 
     expect run_command("store positions --as-of {latest + 1}")
       == refusal("there's no revision {latest + 1}; the latest is {latest}")
+  })
+}
+
+type Requests = List<Request> where 1 <= it.size <= 12
+
+// This asks nothing of the model, so it doesn't share its reading of the rule.
+test "whatever is sent, a source's biases only ever correct one line" (requests: Requests)
+    with scenarios {
+  set_time_limit(120s)
+  with_tool(() => {
+    var corrected_lines = Map<Text, Text>()
+    for request in requests {
+      if send(request, false).exit_code != 0 { continue }
+      for row in output_of("store positions").lines() {
+        [_, _, "corrected", _, _, source, line, ..] = row.split(',').list() else continue
+        expect corrected_lines.get_or_insert(source, line) == line
+      }
+    }
   })
 }

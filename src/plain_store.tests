@@ -26,16 +26,24 @@ pub fn PlainStore.as_of(self, revision: Size) -> PlainStore {
   PlainStore { recorded: copy @recorded[..revision] }
 }
 
-// Returns the receipt, or none if the request is refused.
-pub fn PlainStore.submit(edit self, request: Request) -> Text? {
+// A refusal holds some words of its message.
+pub type Outcome = receipt(Text) | refusal(Text)
+
+pub fn PlainStore.submit(edit self, request: Request) -> Outcome {
+  if request is :load(load) and count(load.cells) > 0 and @has_any_bias(load.source) {
+    if @line_of(load.source) is some(line) and line != load.line {
+      return :refusal("source {sources[load.source]} has biases for the {line.name} line")
+    }
+  }
+
   after = PlainStore { recorded: @recorded + [request] }
-  if after.has_source_with_two_lines() { return none }
+  if after.has_source_with_two_lines() { return :refusal(" marks the ") }
   if after.vintages() == @vintages() and after.bias_rows() == @bias_rows() {
-    return "unchanged at revision {@recorded.size}\n"
+    return :receipt("unchanged at revision {@recorded.size}\n")
   }
 
   self = after
-  "recorded revision {@recorded.size}\n"
+  :receipt("recorded revision {@recorded.size}\n")
 }
 
 pub fn PlainStore.revisions(self) -> Text {
@@ -92,6 +100,21 @@ fn PlainStore.vintages(self) -> List<Load> {
 fn PlainStore.has_source_with_two_lines(self) -> Bool {
   mapped = @vintages().filter(load => count(load.cells) > 0)
   mapped.any(one => mapped.any(other => one.source == other.source and one.line != other.line))
+}
+
+fn PlainStore.line_of(self, source: Int) -> Line? {
+  var line: Line? = none
+  for request in @recorded {
+    if request is :load(load) and load.source == source and count(load.cells) > 0 {
+      line = load.line
+    }
+  }
+
+  line
+}
+
+fn PlainStore.has_any_bias(self, source: Int) -> Bool {
+  @recorded.any(request => request is :revise(biases) and count(biases[source]) > 0)
 }
 
 fn PlainStore.bias(self, source: Int, transect: Int) -> i8? {

@@ -78,6 +78,30 @@ pub spec fn has_one_line_per_source(changes: [Change]) -> Bool {
   }
 }
 
+// Each source that had a bias and a line after the earlier changes has a bias and that same line
+// after the later ones.
+pub spec fn keeps_biased_lines(earlier: [Change], later: [Change]) -> Bool {
+  every source: Name {
+    if has_bias(earlier, source) and last_line(earlier, source) is some(line) {
+      has_bias(later, source) and last_line(later, source) == line
+    }
+  }
+}
+
+spec fn has_bias(changes: [Change], source: Name) -> Bool {
+  any key: BiasKey { key.source == source and last_bias(changes, key) is not none }
+}
+
+// The line of the last load that gave the source positions.
+spec fn last_line(changes: [Change], source: Name) -> Name? {
+  change = try changes.last()
+  if change is :vintage(vintage) and vintage.source == source and vintage.positions.size > 0 {
+    return vintage.line
+  }
+
+  last_line(changes[..changes.size - 1], source)
+}
+
 spec fn last_vintage(changes: [Change], name: Name) -> Vintage? {
   change = try changes.last()
   if change is :vintage(vintage) and vintage.name == name { return vintage }

@@ -12,7 +12,9 @@ import bytes
 import error
 import io
 import tasks
-import model/history { History, has_one_line_per_source, is_in_force, is_prefix }
+import model/history {
+  History, has_one_line_per_source, is_in_force, is_prefix, keeps_biased_lines,
+}
 import model/records { Change, Name }
 import server/wal
 
@@ -148,14 +150,21 @@ fn append(edit history: History, take change: Change) -> Receipt {
 
   claim if succeeds { is_in_force(change, history.changes[..result.revision]) }
 
-  // No record gives a source a second line, and nothing else is refused unless the disk fails.
+  // No record gives a source a second line.
   claim before wal.write(_) {
     if has_one_line_per_source(old history.changes) {
       has_one_line_per_source(old history.changes + [change])
     }
   }
 
-  claim if has_one_line_per_source(old history.changes + [change]) {
+  // Nor does any take a source off the line that its biases are for.
+  claim before wal.write(_) {
+    keeps_biased_lines(old history.changes, old history.changes + [change])
+  }
+
+  // Nothing else is refused unless the disk fails.
+  claim if has_one_line_per_source(old history.changes + [change])
+      and keeps_biased_lines(old history.changes, old history.changes + [change]) {
     succeeds or wal.write failed _ or wal.wait_synced returned false
   }
 
