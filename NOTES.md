@@ -11,9 +11,6 @@
   revision survives, which is more than the prefix that the spec asks for. Queries show the survivor,
   so it could be published. If it's then damaged before another load has succeeded, it's dropped and
   its number is used again. The alternative is to hide it until a load has confirmed it.
-- **Should a source keep its biases when its line changes?** Here it does, so that a mistyped line can
-  be mended. But reloading a source's only vintage as `vegetation` applies its wet-dry biases to it,
-  with no warning. The alternative is to refuse another line for a source that has biases.
 - **Should a file's own `source`, `line` or `year` column have to match the options?** Here they're
   ignored. So output of `positions` that mixes sources can be loaded under one, and gets that one's biases.
 - **Should a file have to end with a line break?** Here it needn't, as CSV allows. So a file that was cut
@@ -29,6 +26,7 @@
    state at r, and gives no position twice. Nothing recorded later changes its answer.
 4. After biases are merged, each source and transect has one bias, the newest, and none is lost.
 5. A crash loses no acknowledged revision, and no revision is ever half-applied.
+6. Once a source has a bias and has had positions, no later load gives it positions on another line.
 
 ## Other rules
 - A load or a list of biases that would change nothing records no revision, and prints
@@ -43,6 +41,11 @@
   way, is refused. It may have an exponent, as in 1.305e+02.
 - A source marks one line. A vintage is refused if another that has positions gives its source a
   different line, since one bias can't be right for both.
+- A source's line is that of the latest load that gave it positions, even if that vintage has since
+  been emptied or replaced. Once the source has any bias, a load that has positions and names another
+  line is refused, and needs a new source name. A source with no bias can change its line, and one
+  that has never had positions takes any.
+- A file with only a header is accepted with any line, and changes no source's line.
 - Loading a file with only a header empties a vintage, which takes it back from that revision on. If
   no vintage has that name, it records a new, empty one. A bias can be revised, but not removed.
 - A bias may be recorded before its source or transect has any vintage. It applies to every vintage

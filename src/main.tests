@@ -337,6 +337,15 @@ test "two loads at once can't give a source two lines" with scenarios {
   })
 }
 
+test "a bias and a change of line at once act as if one came first" with scenarios {
+  set_time_limit(120s)
+  with_tool(() => {
+    _ = output_of(load_photo)
+    other_line = load_photo.replace("wet-dry", "vegetation")
+    check_concurrent("store revise-biases first.csv", other_line, reads: reads)
+  })
+}
+
 test "a store that can't be used exits with 3, and isn't taken for an empty one" with scenarios {
   command = each(load_chart, "store positions")
   with_tool(() => {

@@ -195,6 +195,9 @@ fn explain(problem: store.Problem) -> Failure {
     :other_line(source, line, vintage) => :refused(
       "source {source} marks the {line} line in {vintage}; give another line its own source"
     )
+    :biased_line(source, line) => :refused(
+      "source {source} has biases for the {line} line; use a new source name for another line"
+    )
     :damaged(cause) => :trouble("the store is damaged: {cause}")
     :unavailable(cause) => :trouble("can't use the store: {cause}")
     :unconfirmed =>

@@ -33,6 +33,21 @@ pub fn History.current(self) -> Snapshot {
   @as_of(@latest()) else panic("the latest revision exists")
 }
 
+// Returns the line of the latest load that gave the source positions, even if that vintage has
+// since been emptied or replaced.
+pub fn History.line_of(self, source: Name) -> Name? {
+  claim result == last_line(@changes, source)
+
+  for at, change in reverse @changes {
+    invariant last_line(@changes, source) == last_line(@changes[..at], source)
+
+    :vintage(vintage) = change else continue
+    if vintage.source == source and not vintage.positions.is_empty() { return vintage.line }
+  }
+
+  none
+}
+
 // This isn't given the later changes, so they can't affect even the order of what it returns.
 fn state_after(changes: [Change]) -> Snapshot {
   claim is_state_after(result, changes)

@@ -31,6 +31,10 @@ pub fn Snapshot.has(self, change: Change) -> Bool {
   }
 }
 
+pub fn Snapshot.has_bias_for(self, source: Name) -> Bool {
+  @biases.any((key, _) => key.source == source)
+}
+
 // Returns a vintage that says this one's source marks some other line. A bias belongs to a source,
 // so it can be right for only one line. A vintage with no positions doesn't count, so that one can
 // be emptied to take it back.

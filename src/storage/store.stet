@@ -15,7 +15,8 @@ import tasks
 import model/history {
   History, has_one_line_per_source, is_in_force, is_prefix, keeps_biased_lines,
 }
-import model/records { Change, Name }
+import model/records { Change, Name, Vintage }
+import model/snapshot { Snapshot }
 import server/wal
 
 const log_name = "revisions"
@@ -28,6 +29,7 @@ pub data Receipt { revision: Size, is_new: Bool }
 pub type Problem =
   | no_revisions
   | other_line(source: Name, line: Name, vintage: Name)  // The source marks that line already.
+  | biased_line(source: Name, line: Name)                // The source's biases are for that line.
   | damaged(Text)
   | unavailable(Text)  // The files couldn't be used, and nothing was recorded.
   | unconfirmed        // The revision was written, but the disk didn't confirm it.
@@ -169,10 +171,7 @@ fn append(edit history: History, take change: Change) -> Receipt {
   }
 
   current = history.current()
-  if change is :vintage(vintage) and current.conflict_with(vintage) is some(other) {
-    fail Problem.other_line(other.source, other.line, other.name)
-  }
-
+  if change is :vintage(vintage) { check_line(vintage, history, current) }
   is_new = not current.has(change)
   if is_new {
     _ = wal.write(bytes.encode(change)) catch e { fail Problem.unavailable("{e}") }
@@ -182,6 +181,20 @@ fn append(edit history: History, take change: Change) -> Receipt {
   // A repeat waits too, since the run that wrote the change may have died before its sync.
   if not wal.wait_synced(wal.last_seq()) { fail Problem.unconfirmed }
   Receipt { revision: history.latest(), is_new }
+}
+
+// A source marks one line at a time, and once it has a bias, that line is for good.
+fn check_line(vintage: Vintage, history: History, current: Snapshot) {
+  if vintage.positions.is_empty() { return }
+  if history.line_of(vintage.source) is some(line)
+      and line != vintage.line
+      and current.has_bias_for(vintage.source) {
+    fail Problem.biased_line(vintage.source, line)
+  }
+
+  if current.conflict_with(vintage) is some(other) {
+    fail Problem.other_line(other.source, other.line, other.name)
+  }
 }
 
 fn create_and_lock(folder: Path) -> io.Lock {
