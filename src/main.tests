@@ -80,6 +80,50 @@ test "a vintage with one bad row records nothing" with scenarios {
   })
 }
 
+test "a file whose own columns contradict the options records nothing" with scenarios {
+  (contents, column, option, line) = each(
+    ("transect,source,year,proxy_m\nT1,chart,1934,130\n", "source", "photo", 2),
+    ("transect,source,proxy_m\nT1,Photo,130\n", "source", "photo", 2),
+    ("transect,proxy_m,line\nT1,90,wet-dry\nT2,70,vegetation\n", "line", "wet-dry", 3),
+    ("transect,year,proxy_m\nT1,1978,90\nT2,1934,130\n", "year", "1978", 3),
+    ("transect,year,proxy_m\nT1,1978,90\nT1,1934,130\n", "year", "1978", 3),
+    ("transect,year,proxy_m\nT1,1978.5,90\n", "year", "1978", 2),
+    ("transect,year,proxy_m\nT1,1978.0,90\n", "year", "1978", 2),
+    ("transect,year,proxy_m\nT1,c. 1978,90\n", "year", "1978", 2),
+    ("transect,year,proxy_m\nT1,99999999999999999999,90\n", "year", "1978", 2),
+    ("transect,year,proxy_m, year\nT1,1978,90,1934\n", "year", "1978", 2),
+    ("\u{feff}year,transect,proxy_m\r\n\r\n,,\r\n,\"T\n1\",9\r\n1934,T2,9", "year", "1978", 6),
+  )
+  with_tool(() => {
+    write_file("photo.csv", contents)
+    expect run_command(load_photo)
+      == refusal("photo.csv: {column}: doesn't match --{column} {option}, on line {line}")
+    expect run_command("store revisions") == refusal("nothing has been recorded in that store")
+  })
+}
+
+test "a file's own columns may agree with the options, or be blank" with scenarios {
+  with_tool(() => {
+    write_file(
+      "photo.csv",
+      """
+        transect,vintage,source,line,year,proxy_m
+        T1,draft, photo ,wet-dry,1978,100
+        T2,draft,,,,110
+        T3,draft, ,\t,+01978,120
+        """,
+    )
+    expect output_of(load_photo) == "recorded revision 1\n"
+    expect output_of("store positions") == """
+      {header}
+      1,T1,uncorrected,1978,air-1978,photo,wet-dry,100.000,,
+      1,T2,uncorrected,1978,air-1978,photo,wet-dry,110.000,,
+      1,T3,uncorrected,1978,air-1978,photo,wet-dry,120.000,,
+
+      """
+  })
+}
+
 // R writes 100000 the first way, and NumPy writes every number the second way.
 test "a distance may have an exponent" with scenarios {
   with_tool(() => {
