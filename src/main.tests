@@ -124,6 +124,55 @@ test "a file's own columns may agree with the options, or be blank" with scenari
   })
 }
 
+// Whether each cell may stand under the heading source, line or year, given load_photo's options.
+table ExtraCell | cell: Str   | fits: Str {
+  empty         | ""          | "source line year"
+  blank         | " \t"       | "source line year"
+  source        | " photo"    | "source"
+  line          | "wet-dry\t" | "line"
+  year          | "1978"      | "year"
+  padded_year   | " 01978 "   | "year"
+  other_year    | "1934"      | ""
+  other_name    | "chart"     | ""
+}
+
+table ExtraColumn | heading: Str | is_checked: Bool {
+  source          | "source"     | true
+  line            | "line "      | true
+  year            | "year"       | true
+  padded_year     | "\tyear"     | true
+  vintage         | "vintage"    | false
+}
+
+type ExtraRows = List<[ExtraCell; 2]> where it.size <= 3
+
+test "a file is refused just if a row contradicts an option, and the first such cell is named" (
+  columns: [ExtraColumn; 2],
+  rows: ExtraRows,
+) with scenarios {
+  if columns[0] == columns[1] { return }  // No file may repeat a heading.
+  var contents = "{columns[0].heading},transect,proxy_m,{columns[1].heading}\n"
+  var faults = List<(Text, Int)>()
+  for index, row in rows {
+    contents.add("{row[0].cell},T{index},5,{row[1].cell}\n")
+    for at, column in columns {
+      name = column.heading.trim()
+      if column.is_checked and not row[at].fits.contains(name) { faults.push((name, index + 2)) }
+    }
+  }
+
+  with_tool(() => {
+    write_file("photo.csv", contents)
+    ran = run_command(load_photo)
+    if faults.first() is some((name, line)) {
+      expect ran.exit_code == 1 and ran.stdout == ""
+      expect ran.stderr.contains(": {name}: ") and ran.stderr.ends_with("on line {line}\n")
+    } else {
+      expect ran.exit_code == 0 and ran.stdout == "recorded revision 1\n"
+    }
+  })
+}
+
 // R writes 100000 the first way, and NumPy writes every number the second way.
 test "a distance may have an exponent" with scenarios {
   with_tool(() => {

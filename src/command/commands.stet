@@ -121,7 +121,10 @@ spec fn is_asked_for(change: Change, command: Command) -> Bool {
       and vintage.source == survey.source
       and vintage.line == survey.line
       and vintage.year == survey.year
-      and any input.positions(_) returned positions { identical(vintage.positions, positions) }
+      and any input.positions(text) returned positions {
+        identical(vintage.positions, positions)
+          and input.is_all_from(text, vintage.source, vintage.line, vintage.year)
+      }
     (:revise_biases(_), :biases(biases)) => any input.biases(_) returned listed {
       identical(biases, listed)
     }

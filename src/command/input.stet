@@ -1,8 +1,11 @@
 // Reads the CSV files that an analyst loads. One bad row refuses the whole file.
 import csv
-import model/records { BiasKey, BiasMeters, Biases, Name, ProxyMeters }
+import model/records { BiasKey, BiasMeters, Biases, Name, ProxyMeters, Year }
 
 internal data Invalid { message: Text }
+
+// What's trimmed from each cell and heading.
+const padding = ascii_set(" \t")
 
 // The column is proxy_m, as in the output of `positions`. So if that output is loaded again, it's
 // the raw positions that are read, and not the corrected ones beside them.
@@ -96,5 +99,29 @@ fn BiasRow.key(self) -> BiasKey {
 fn rows<T: csv.Csv + Owned>(text: Str) -> List<T> {
   csv.decode<T>(text, ',', csv.RecordOptions { trim_cells: true }) catch e {
     fail Invalid { message: "{e}" }
+  }
+}
+
+// No row of this CSV says that it has another source, line or year.
+internal spec fn is_all_from(text: [u8], source: [u8], line: [u8], year: Year) -> Bool {
+  rows = csv.table_of(csv.without_bom(text, true), ',')
+  every at in 1..rows.size { is_row_from(rows[0], rows[at], source, line, year) }
+}
+
+spec fn is_row_from(
+  headings: [List<u8>],
+  cells: [List<u8>],
+  source: [u8],
+  line: [u8],
+  year: Year,
+) -> Bool {
+  every column in 0..min(headings.size, cells.size) {
+    heading = headings[column].trim_chars(padding)
+    cell = cells[column].trim_chars(padding)
+    if cell != "" {
+      (if heading == "source" { cell == source })
+        and (if heading == "line" { cell == line })
+        and (if heading == "year" { parsed_int(cell) == year })
+    }
   }
 }
