@@ -11,8 +11,6 @@
   revision survives, which is more than the prefix that the spec asks for. Queries show the survivor,
   so it could be published. If it's then damaged before another load has succeeded, it's dropped and
   its number is used again. The alternative is to hide it until a load has confirmed it.
-- **Should a file's own `source`, `line` or `year` column have to match the options?** Here they're
-  ignored. So output of `positions` that mixes sources can be loaded under one, and gets that one's biases.
 - **Should a file have to end with a line break?** Here it needn't, as CSV allows. So a file that was cut
   off in its last number, at `14` of `140.5`, is loaded as it stands.
 - **Should names that look alike be refused?** Here `T1` with a no-break space after it is another
@@ -27,6 +25,7 @@
 4. After biases are merged, each source and transect has one bias, the newest, and none is lost.
 5. A crash loses no acknowledged revision, and no revision is ever half-applied.
 6. Once a source has a bias and has had positions, no later load gives it positions on another line.
+7. No position is recorded under a source, line or year that its own row contradicts.
 
 ## Other rules
 - A load or a list of biases that would change nothing records no revision, and prints
@@ -34,8 +33,13 @@
 - One bad row refuses a whole file. That includes a blank cell, and a second row for the same
   transect, or for the same source and transect in a list of biases. A row that's empty, or has only
   commas, is skipped.
-- Cells are trimmed of spaces and tabs, and other columns are ignored. So loading the output of
-  `positions` reads its raw positions, and never its corrected ones.
+- Cells and headings are trimmed of spaces and tabs.
+- If a file given to `load` has a column headed `source`, `line` or `year`, each of its cells has to be
+  blank or match that option. A year is compared as a whole number, written as `--year` takes it, so
+  `01978` matches 1978, and a cell that isn't one differs. The message names the column and the file's
+  line.
+- Other columns, including `vintage`, are ignored. So loading the output of `positions` reads its raw
+  positions, and never its corrected ones.
 - Names are compared exactly, so `T1`, `t1` and `T01` are three transects.
 - A distance is never rounded. One with more than three decimal places, or beyond 10^12 m either
   way, is refused. It may have an exponent, as in 1.305e+02.

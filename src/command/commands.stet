@@ -98,8 +98,8 @@ pub fn run(options: Options) {
   folder = options.store.path()
   match options.command {
     :load(name, file, survey) => {
-      positions = read_csv(file, input.positions)
       Survey { source, line, year } = survey
+      positions = read_csv(file, text => input.positions(text, source, line, year))
       record(folder, :vintage(Vintage { name, source, line, year, positions }))
     }
     :revise_biases(file) => record(folder, :biases(read_csv(file, input.biases)))
@@ -121,7 +121,7 @@ spec fn is_asked_for(change: Change, command: Command) -> Bool {
       and vintage.source == survey.source
       and vintage.line == survey.line
       and vintage.year == survey.year
-      and any input.positions(text) returned positions {
+      and any input.positions(text, _, _, _) returned positions {
         identical(vintage.positions, positions)
           and input.is_all_from(text, vintage.source, vintage.line, vintage.year)
       }

@@ -32,7 +32,10 @@ Distance is FromText {
   fn read(text: Str) -> Distance? { Distance { meters: try Meters.read(text) } }
 }
 
-internal fn positions(text: Str) -> Map<Name, ProxyMeters> {
+// Reads a file that's being loaded with this source, line and year.
+internal fn positions(text: Str, source: Str, line: Str, year: Year) -> Map<Name, ProxyMeters> {
+  claim if succeeds { is_all_from(text, source, line, year) }
+
   // Every row is kept, and nothing else is.
   claim if succeeds {
     any rows<PositionRow>(_) returned read {
@@ -42,6 +45,10 @@ internal fn positions(text: Str) -> Map<Name, ProxyMeters> {
 
   var by_transect = Map<Name, ProxyMeters>()
   listed = rows<PositionRow>(text)
+  check_own_columns(text, source, line, year) catch csv.ParseError(e) {
+    fail Invalid { message: "{e}" }
+  }
+
   for done, row in listed {
     invariant by_transect.size == done
     invariant every kept in listed[..done] { by_transect.get(kept.transect) == kept.proxy() }
@@ -102,6 +109,51 @@ fn rows<T: csv.Csv + Owned>(text: Str) -> List<T> {
   }
 }
 
+// If the file has a column headed source, line or year, each of its cells has to match or be blank.
+// This reads the text again, since a decoded row doesn't know which line of the file it was on.
+fn check_own_columns(text: Str, source: Str, line: Str, year: Year) {
+  claim if succeeds { is_all_from(text, source, line, year) }
+
+  var reader = csv.named_reader(text, ',')
+  spec body = csv.without_bom(text, true)
+  spec all_rows = csv.table_of(body, ',')
+  proof csv.table_splits_at_first_record(reader.names, body, ',')
+
+  if not reader.names.any(name => name.trim_chars(padding) is "source" | "line" | "year") { return }
+  while reader.next() {
+    invariant reader.separator_byte() == ',' and not reader.is_exact()
+    invariant if all_rows.size > 0 { all_rows[0] == as_bytes(reader.names) }
+
+    // If any row contradicts the options, one that's still to be read does.
+    invariant is_all_from(text, source, line, year)
+      or any row in csv.table_of(reader.remaining(), ',') {
+        all_rows.size > 0 and not is_row_from(all_rows[0], row, source, line, year)
+      }
+
+    check_own_cells(reader, source, line, year)
+  }
+}
+
+fn check_own_cells(reader: csv.Reader, source: Str, line: Str, year: Year) {
+  claim if succeeds {
+    is_row_from(as_bytes(reader.names), as_bytes(reader.row), source, line, year)
+  }
+
+  for column, name in reader.names {
+    heading = name.trim_chars(padding)
+    cell = reader.row[column].trim_chars(padding)
+    if cell.is_empty() { continue }
+    option: Text = match heading {
+      "source" if cell != source => source
+      "line" if cell != line => line
+      "year" if cell.to_int() != year => "{year}"
+      else => continue
+    }
+
+    fail Invalid { message: "{heading}: doesn't match --{heading} {option}, on line {reader.line}" }
+  }
+}
+
 // No row of this CSV says that it has another source, line or year.
 internal spec fn is_all_from(text: [u8], source: [u8], line: [u8], year: Year) -> Bool {
   rows = csv.table_of(csv.without_bom(text, true), ',')
@@ -125,3 +177,5 @@ spec fn is_row_from(
     }
   }
 }
+
+spec fn as_bytes(cells: [Text]) -> List<List<u8>> { cells.map(cell => cell.bytes) }

@@ -9,6 +9,7 @@ test "a distance has the same value wherever its exponent puts the point" (
   point = digits.size - places
   sign = if millimeters < 0 { "-" } else { "" }
   cell = "{sign}{digits.first_bytes(point)}.{digits.last_bytes(places)}e{places - 3}"
-  expect positions("transect,proxy_m\n1,{cell}\n")["1"].units == millimeters
+  expect positions("transect,proxy_m\n1,{cell}\n", "chart", "wet-dry", 1934)["1"].units
+    == millimeters
   expect biases("source,transect,bias_m\nchart,1,{cell}\n").values()[0].units == millimeters
 }
