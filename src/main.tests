@@ -239,6 +239,24 @@ test "a list of biases with one bad row records nothing" with scenarios {
   })
 }
 
+test "a name with a no-break space refuses its file" with scenarios {
+  revise = "store revise-biases photo.csv"
+  (command, contents, column) = each(
+    (revise, "source,transect,bias_m\nphoto,2,4\nphoto,T1\u{a0},5\n", "transect"),
+    (revise, "source,transect,bias_m\nphoto,2,4\n\u{a0}photo,T1,5\n", "source"),
+    (load_photo, "transect,proxy_m\nT1,90\nT\u{a0}2,70\n", "transect"),
+    (load_photo, "transect,proxy_m\nT1,90\n \u{a0},70\n", "transect"),
+  )
+  with_tool(() => {
+    _ = output_of("store revise-biases first.csv")
+    before = output_of("store revisions")
+    write_file("photo.csv", contents)
+    expect run_command(command)
+      == refusal("photo.csv: {column}: can't hold a no-break space, on line 3")
+    expect output_of("store revisions") == before
+  })
+}
+
 const header = "as_of,transect,status,year,vintage,source,line,proxy_m,bias_m,datum_m"
 
 fn record_four_revisions() {
