@@ -62,6 +62,18 @@ pub fn run(options: Options) {
   claim before store.record(_, change) { is_asked_for(change, options.command) }
   claim store.record.calls.size <= 1
 
+  // No name from a file is recorded with a no-break space, which would make it miss its bias.
+  claim before store.record(_, change) {
+    match change {
+      :vintage(vintage) => every transect, _ in vintage.positions {
+        not transect.contains("\u{a0}")
+      }
+      :biases(biases) => every key, _ in biases {
+        not key.source.contains("\u{a0}") and not key.transect.contains("\u{a0}")
+      }
+    }
+  }
+
   // A query is of the year and the revision that were asked for, and its answer is what's printed.
   claim before query.positions(snapshot, year) {
     options.command is :positions(question)
