@@ -13,8 +13,6 @@
   its number is used again. The alternative is to hide it until a load has confirmed it.
 - **Should a file have to end with a line break?** Here it needn't, as CSV allows. So a file that was cut
   off in its last number, at `14` of `140.5`, is loaded as it stands.
-- **Should names that look alike be refused?** Here `T1` with a no-break space after it is another
-  transect, so a revised bias that's spelled that way leaves the old one in force, with no warning.
 
 ## Rules that must always hold
 1. A position is corrected at most once. A revised bias takes the old one's place, and never adds
@@ -40,7 +38,8 @@
   line.
 - Other columns, including `vintage`, are ignored. So loading the output of `positions` reads its raw
   positions, and never its corrected ones.
-- Names are compared exactly, so `T1`, `t1` and `T01` are three transects.
+- A no-break space (U+00A0) anywhere in a transect cell refuses the file, and so does one in a source
+  cell of a list of biases. The message names the file's line.
 - A distance is never rounded. One with more than three decimal places, or beyond 10^12 m either
   way, is refused. It may have an exponent, as in 1.305e+02.
 - A source marks one line. A vintage is refused if another that has positions gives its source a

@@ -48,6 +48,13 @@ Distances are meters seaward of the baseline, to at most three decimal places, a
 `datum_m` = `proxy_m` + `bias_m`. A position with no bias is `uncorrected`, and has no `datum_m`. For a
 source that already marks the datum, record a bias of 0.
 
+A source with a bias keeps its line, so give another line a new source name. If a loaded file has its
+own `source`, `line` or `year` column, each cell there has to be blank or match that option.
+
+A file is refused if a transect, or a source in a list of biases, has a no-break space (U+00A0). Names
+are otherwise compared exactly, so `T1`, `t1` and `T01` are three transects. Any other character that
+can't be seen, such as a zero-width space, makes another name too, with no warning.
+
 The exit code is 1 for a refused request or file, 2 for a wrong command line, and 3 if the store or
 the output couldn't be used. If a command that records is interrupted, run it again.
 

@@ -9,11 +9,15 @@ const padding = ascii_set(" \t")
 
 // The column is proxy_m, as in the output of `positions`. So if that output is loaded again, it's
 // the raw positions that are read, and not the corrected ones beside them.
-data PositionRow { transect: Name, proxy_m: InRange }
-data BiasRow { source: Name, transect: Name, bias_m: InRange }
+data PositionRow { transect: NameCell, proxy_m: InRange }
+data BiasRow { source: NameCell, transect: NameCell, bias_m: InRange }
 
 PositionRow is csv.Csv
 BiasRow is csv.Csv
+
+// A no-break space isn't trimmed, so it would make another name that looks the same. Name itself
+// has to allow one, because a store may hold it already.
+type NameCell = Name where not it.contains("\u{a0}"), "can't hold a no-break space"
 
 // A cell is read through this type, because csv's own reading of a Decimal refuses 1e+05.
 type Distance { meters: Meters }
