@@ -24,6 +24,8 @@
 5. A crash loses no acknowledged revision, and no revision is ever half-applied.
 6. Once a source has a bias and has had positions, no later load gives it positions on another line.
 7. No position is recorded under a source, line or year that its own row contradicts.
+8. A store that an earlier version wrote opens and answers every query as it did, even if it holds
+   something that's now refused.
 
 ## Other rules
 - A load or a list of biases that would change nothing records no revision, and prints

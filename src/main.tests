@@ -1,4 +1,5 @@
 // These tests run the real main on a simulated machine.
+import codec
 import server/scenarios {
   CommandResult, check_all_or_nothing, check_concurrent, run_command, write_file,
 }
@@ -393,6 +394,105 @@ test "a source that has a bias, but has never had positions, takes any line" wit
     write_file("photo.csv", "transect,proxy_m\n")
     _ = output_of(load_photo)
     expect output_of(load_dune) == "recorded revision 3\n"
+  })
+}
+
+// An earlier version of the program wrote this log. It gave photo biases, two of them under names
+// with a no-break space, and then moved it from the wet-dry line to the vegetation line.
+const old_log_in_hex: List<Text> = [
+  "0a323138343231333439362031200a0a3136303635313431333220313520c13e6f85fc01df301732a3d663e34777",
+  "65742d647279486169722d313937384570686f746f624254311aa0860119ba070a0a323036303938393835332037",
+  "3920c1839a66821732b33c4570686f746f42543119e02e821732b33c4570686f746f445431c2a0198813821732b3",
+  "3c4770686f746fc2a042543119581b0a0a323136303536353231382031353420c13e6f85fc01df301732a3d663e3",
+  "4a76656765746174696f6e486169722d313937384570686f746f644254311a701101445431c2a01a80380119ba07",
+  "0a0a31333230303036333735203d3233310a",
+]
+
+fn write_old_store() {
+  var log = codec.from_hex(old_log_in_hex.join("")) else panic("that's hex")
+  log.grow_to(4096, 0)
+  write_file("store/revisions.0", log)
+  write_file("store/revisions.1", "\n{"-".repeat(62)}\n")
+  write_file("store/revisions.end", "\n538365994 231 4 1 15\n\n")
+  write_file("store/revisions.count", "3\n")
+}
+
+test "an old store answers as it did, though it holds what's now refused" with scenarios {
+  with_tool(() => {
+    write_old_store()
+    expect output_of("store revisions") == """
+      revision,kind,vintage,source,line,year,rows
+      1,vintage,air-1978,photo,wet-dry,1978,1
+      2,biases,,,,,3
+      3,vintage,air-1978,photo,vegetation,1978,2
+
+      """
+    expect output_of("store biases") == """
+      as_of,source,transect,bias_m
+      3,photo,T1,12.000
+      3,photo,T1\u{a0},5.000
+      3,photo\u{a0},T1,7.000
+
+      """
+    expect output_of("store positions") == """
+      {header}
+      3,T1,corrected,1978,air-1978,photo,vegetation,70.000,12.000,82.000
+      3,T1\u{a0},corrected,1978,air-1978,photo,vegetation,80.000,5.000,85.000
+
+      """
+    expect output_of("store positions --year 1980 --as-of 2")
+      == "{header}\n2,T1,corrected,1978,air-1978,photo,wet-dry,100.000,12.000,112.000\n"
+  })
+}
+
+test "in an old store, a source that changed its line keeps the latest" with scenarios {
+  with_tool(() => {
+    write_old_store()
+    expect run_command(load_photo) == refusal(photo_keeps_its_line.replace("wet-dry", "vegetation"))
+    expect output_of(load_dune) == "recorded revision 4\n"
+  })
+}
+
+test "refusals between good loads leave no trace in the revisions" with scenarios {
+  with_tool(() => {
+    write_file(
+      "photo.csv",
+      """
+        transect,vintage,source,line,year,proxy_m
+        T1,draft, photo ,wet-dry,1978,100
+        T2,draft,,,,110
+
+        """,
+    )
+    expect output_of(load_photo) == "recorded revision 1\n"
+    write_file("biases.csv", "source,transect,bias_m\nphoto,T1,12\n")
+    expect output_of("store revise-biases biases.csv") == "recorded revision 2\n"
+
+    reload = "store load air-1978 plants.csv --source photo --line vegetation --year 1978"
+    write_file("plants.csv", "transect,proxy_m\nT1,70\nT2,82\n")
+    expect run_command(reload) == refusal(photo_keeps_its_line)
+
+    mixed = "store load air-2005 mixed.csv --source photo --line wet-dry --year 2005"
+    write_file("mixed.csv", "transect,year,proxy_m\nT1,2005,90\nT2,1934,130\n")
+    expect run_command(mixed) == refusal("mixed.csv: year: doesn't match --year 2005, on line 3")
+
+    write_file("pasted.csv", "source,transect,bias_m\nphoto,T2,4\nphoto,T1\u{a0},5\n")
+    expect run_command("store revise-biases pasted.csv")
+      == refusal("pasted.csv: transect: can't hold a no-break space, on line 3")
+
+    write_file("plants.csv", "transect,proxy_m\n")
+    expect output_of(reload) == "recorded revision 3\n"
+    later = "store load air-1990 later.csv --source photo --line vegetation --year 1990"
+    write_file("later.csv", "transect,proxy_m\nT2,75\n")
+    expect run_command(later) == refusal(photo_keeps_its_line)
+
+    expect output_of("store revisions") == """
+      revision,kind,vintage,source,line,year,rows
+      1,vintage,air-1978,photo,wet-dry,1978,2
+      2,biases,,,,,1
+      3,vintage,air-1978,photo,vegetation,1978,0
+
+      """
   })
 }
 

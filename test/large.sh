@@ -17,6 +17,16 @@ awk 'BEGIN {
 }' > biases.csv
 test "$("$PROGRAM" store revise-biases biases.csv)" = 'recorded revision 11'
 
+# Neither of these is recorded. The first file contradicts --year only in its last row.
+awk 'BEGIN {
+  print "transect,source,line,year,proxy_m"
+  for (t = 1; t <= 100000; t++) printf "T%d,s1,wet-dry,%d,5\n", t, t < 100000 ? 2010 : 1934
+}' > mixed.csv
+"$PROGRAM" store load v11 mixed.csv --source s1 --line wet-dry --year 2010 2>&1 |
+  grep -q 'year.*on line 100001$'
+"$PROGRAM" store load v11 vintage.csv --source s1 --line vegetation --year 2010 2>&1 |
+  grep -q 'biases for the wet-dry line'
+
 test "$("$PROGRAM" store revisions | wc -l)" -eq 12
 test "$("$PROGRAM" store biases | wc -l)" -eq 200001
 test "$("$PROGRAM" store positions | grep -c ',corrected,')" -eq 1000000
