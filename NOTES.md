@@ -1,18 +1,12 @@
 # Notes
 
 ## Open questions about the spec
-- **What does "where a transect stood in a given year" mean between surveys?** Here it's the
-  transect's latest mapped position in or before that year, shown with the year it was mapped.
-  Nothing is interpolated. If several vintages share that year, all are shown.
-- **Which way does a bias point?** Here a position is in meters seaward of the baseline, a bias is
-  how far the datum line lies seaward of the proxy line, and so datum = proxy + bias.
-- **May a revision that was never acknowledged survive a crash?** A crash can fall between the write
-  and the acknowledgment, so here the one revision in flight may survive, whole. Every acknowledged
-  revision survives, which is more than the prefix that the spec asks for. Queries show the survivor,
-  so it could be published. If it's then damaged before another load has succeeded, it's dropped and
-  its number is used again. The alternative is to hide it until a load has confirmed it.
-- **Should a file have to end with a line break?** Here it needn't, as CSV allows. So a file that was cut
-  off in its last number, at `14` of `140.5`, is loaded as it stands.
+- **Is `1978.0` in a `year` column a whole number?** Here it isn't, since `--year` refuses it too, so the
+  file is refused. Some programs write years that way when the column has blanks.
+- **Should a heading such as `Year`, or `year` with a no-break space, be checked too?** Here headings are
+  compared exactly, so that's another column, and it's ignored.
+- **Should `--source` refuse a no-break space?** Here only cells do. No list of biases can name such a
+  source, so unless it has a bias from an earlier version, its positions stay `uncorrected`.
 
 ## Rules that must always hold
 1. A position is corrected at most once. A revised bias takes the old one's place, and never adds
@@ -28,6 +22,13 @@
    something that's now refused.
 
 ## Other rules
+- A year's position is the latest mapped in or before it, shown with the year it was mapped. Nothing is
+  interpolated. If several vintages share that year, all are shown.
+- Datum is proxy plus bias, seaward positive. So a bias is how far the datum line lies seaward of the
+  proxy line.
+- The one revision in flight at a crash may survive, whole, and queries show it. If it's then damaged
+  before another load has succeeded, it's dropped and its number is used again.
+- A file needn't end with a line break.
 - A load or a list of biases that would change nothing records no revision, and prints
   `unchanged at revision N`.
 - One bad row refuses a whole file. That includes a blank cell, and a second row for the same

@@ -55,6 +55,9 @@ A file is refused if a transect, or a source in a list of biases, has a no-break
 are otherwise compared exactly, so `T1`, `t1` and `T01` are three transects. Any other character that
 can't be seen, such as a zero-width space, makes another name too, with no warning.
 
+A file needn't end with a line break, so one that was cut off inside its last number, at `14` of
+`140.5`, can't be detected. `revisions` shows how many rows were loaded.
+
 The exit code is 1 for a refused request or file, 2 for a wrong command line, and 3 if the store or
 the output couldn't be used. If a command that records is interrupted, run it again.
 
@@ -94,6 +97,9 @@ one can't be passed back to be corrected. It can't tell if someone types correct
 
 **Proved of the store:**
 - The change that's recorded has the command's options, and all of the decoded rows and no others.
+- No row of a loaded file has a `source`, `line` or `year` cell that contradicts what's recorded, and no
+  transect or source that's recorded from a file has a no-break space. That other files are accepted is
+  only tested.
 - It's written to the log as at most one record, which reads back as that change. It's called new, and
   written, just if it wasn't in force already.
 - A receipt is printed only after the log reports that it has synced its newest record. The receipt's
@@ -102,9 +108,11 @@ one can't be passed back to be corrected. It can't tell if someone types correct
 - The receipt's number is saved as the store's count before the receipt is printed. Every command
   checks the log against the count, and nothing is answered or recorded if the log is shorter. Writing
   and reading the count's file are only tested.
-- If each source marked one line before a record is written, each does after it. Once the log is open,
-  a change that keeps that rule is added unless the write or the sync fails. The rule isn't checked
-  again when the log is replayed.
+- If each source marked one line before a record is written, each does after it.
+- Once a source has a bias and has had positions, no record that's written gives it positions on
+  another line.
+- Once the log is open, a change that keeps those two rules is added unless the write or the sync
+  fails. They aren't checked again when the log is replayed.
 
 These proofs stop at the log's library and the disk: that the log which a command opens holds the
 records that earlier commands wrote is only tested. None of them rules out a panic, or running out of
@@ -118,6 +126,7 @@ memory.
 - Parsing the command line and CSV, opening the files that were named, accepting a valid file or query,
   the messages and the exit codes.
 - The rows that `biases` and `revisions` print.
+- That a store from an earlier version answers as it did, though it holds what's now refused.
 
 On generated histories, every receipt, the refusals of a second line, and the whole output of
 `positions`, `biases` and `revisions` are compared with a plain model that numbers its own revisions.
