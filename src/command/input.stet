@@ -172,8 +172,8 @@ spec fn is_row_from(
   year: Year,
 ) -> Bool {
   every column in 0..min(headings.size, cells.size) {
-    heading = headings[column].trim_chars(padding)
-    cell = cells[column].trim_chars(padding)
+    heading = headings[column].trim_chars(ascii_set(" \t"))
+    cell = cells[column].trim_chars(ascii_set(" \t"))
     if cell != "" {
       (if heading == "source" { cell == source })
         and (if heading == "line" { cell == line })
