@@ -31,9 +31,9 @@
 - A file needn't end with a line break.
 - A load or a list of biases that would change nothing records no revision, and prints
   `unchanged at revision N`.
-- One bad row refuses a whole file. That includes a blank cell, and a second row for the same
-  transect, or for the same source and transect in a list of biases. A row that's empty, or has only
-  commas, is skipped.
+- One bad row refuses a whole file. That includes a blank transect, distance or bias's source, and a
+  second row for the same transect, or for the same source and transect in a list of biases. A row
+  that's empty, or has only commas, is skipped.
 - Cells and headings are trimmed of spaces and tabs.
 - If a file given to `load` has a column headed `source`, `line` or `year`, each of its cells has to be
   blank or match that option. A year is compared as a whole number, written as `--year` takes it, so

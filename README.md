@@ -62,7 +62,8 @@ The exit code is 1 for a refused request or file, 2 for a wrong command line, an
 the output couldn't be used. If a command that records is interrupted, run it again.
 
 Each command reads the whole history into memory. With 2 million positions and 500,000 biases, a
-load or a query for one year takes about a second and up to 600 MB.
+load or a query for one year takes about a second and up to 600 MB. If each position is on its own
+transect, that query takes about 3 seconds and 800 MB.
 
 ## Layers
 
