@@ -717,7 +717,13 @@ test "whatever is sent, a source's biases only ever correct one line" (requests:
   with_tool(() => {
     var corrected_lines = Map<Text, Text>()
     for request in requests {
-      if send(request, false).exit_code != 0 { continue }
+      sent = send(request, false)
+      if sent.exit_code != 0 { continue }
+      if sent.stdout == "unchanged at revision 0\n" {
+        expect run_command("store positions") == refusal("nothing has been recorded in that store")
+        continue
+      }
+
       for row in output_of("store positions").lines() {
         [_, _, "corrected", _, _, source, line, ..] = row.split(',').list() else continue
         expect corrected_lines.get_or_insert(source, line) == line
