@@ -1,12 +1,7 @@
 # Notes
 
 ## Open questions about the spec
-- **Is `1978.0` in a `year` column a whole number?** Here it isn't, since `--year` refuses it too, so the
-  file is refused. Some programs write years that way when the column has blanks.
-- **Should a heading such as `Year`, or `year` with a no-break space, be checked too?** Here headings are
-  compared exactly, so that's another column, and it's ignored.
-- **Should `--source` refuse a no-break space?** Here only cells do. No list of biases can name such a
-  source, so unless it has a bias from an earlier version, its positions stay `uncorrected`.
+None.
 
 ## Rules that must always hold
 1. A position is corrected at most once. A revised bias takes the old one's place, and never adds
@@ -20,6 +15,12 @@
 7. No position is recorded under a source, line or year that its own row contradicts.
 8. A store that an earlier version wrote opens and answers every query as it did, even if it holds
    something that's now refused.
+9. No rate mixes corrected with raw positions, or raw positions of two lines, and one that uses a raw
+   position is never called `datum`.
+10. A rate as of a revision uses just the positions that were asked for, each once, as they stood at
+    that revision. Nothing recorded later changes it.
+11. Every figure of a rate is exact until its one rounding, for any distances and years that a store
+    can hold.
 
 ## Other rules
 - A year's position is the latest mapped in or before it, shown with the year it was mapped. Nothing is
@@ -37,12 +38,13 @@
 - Cells and headings are trimmed of spaces and tabs.
 - If a file given to `load` has a column headed `source`, `line` or `year`, each of its cells has to be
   blank or match that option. A year is compared as a whole number, written as `--year` takes it, so
-  `01978` matches 1978, and a cell that isn't one differs. The message names the column and the file's
-  line.
+  `01978` matches 1978, and a cell that isn't one, such as `1978.0`, differs. The message names the
+  column and the file's line.
 - Other columns, including `vintage`, are ignored. So loading the output of `positions` reads its raw
   positions, and never its corrected ones.
 - A no-break space (U+00A0) anywhere in a transect cell refuses the file, and so does one in a source
-  cell of a list of biases. The message names the file's line.
+  cell of a list of biases. The message names the file's line. `--source` takes one, though no list of
+  biases can then name that source.
 - A distance is never rounded. One with more than three decimal places, or beyond 10^12 m either
   way, is refused. It may have an exponent, as in 1.305e+02.
 - A source marks one line. A vintage is refused if another that has positions gives its source a
@@ -60,6 +62,10 @@
   is any query of a store that has no revisions.
 - Positions are listed by transect, year and vintage, and biases by source and transect. In the
   names of transects and sources, T2 comes before T10.
+- `rates --line` is refused if no position at that revision, in any year, is on that line. An emptied
+  vintage has no positions, so it doesn't count. A span with no positions isn't refused.
+- `rates --line` takes a name as `load --line` does. One that's blank, or begins or ends with a space,
+  is a wrong command line, and so is a `--from` that's later than `--to`.
 - Commands on one store wait their turn, though queries can run together.
 - A query changes no file, and can read a store on a read-only disk if its last load finished. Other
   files may share the store's folder.

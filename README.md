@@ -49,7 +49,8 @@ Distances are meters seaward of the baseline, to at most three decimal places, a
 source that already marks the datum, record a bias of 0.
 
 A source with a bias keeps its line, so give another line a new source name. If a loaded file has its
-own `source`, `line` or `year` column, each cell there has to be blank or match that option.
+own `source`, `line` or `year` column, each cell there has to be blank or match that option. Headings
+are compared exactly, so a column headed `Year` is ignored.
 
 A file is refused if a transect, or a source in a list of biases, has a no-break space (U+00A0). Names
 are otherwise compared exactly, so `T1`, `t1` and `T01` are three transects. Any other character that
