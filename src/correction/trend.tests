@@ -1,3 +1,5 @@
+import ./plain_trend
+
 const farthest = 2_000_000_000_000_000
 const earliest = Int.min_value()
 const latest = Int.max_value()
@@ -82,4 +84,30 @@ test "a root is rounded down, on both sides of a square" (root: Root) {
   square = i128(root) * root
   expect whole_root(square) == root
   expect whole_root(square - 1) == root - 1
+}
+
+fn expect_plain_figures(points: [(Year, Millimeters)]) {
+  cells = match trend_of(points) {
+    some(found) => [found.net, found.end_point, found.regression, found.std_error, found.r2]
+      .map(figure => figure?.text() else "")
+      .join(",")
+    none => ",,,,"
+  }
+
+  expect cells == plain_trend.figures(points.map(((year, distance)) => (year, Int(distance))))
+}
+
+type AnyPoints = List<(Year, Millimeters)> where it.size <= 8
+
+test "the figures match the model, for any years and distances" (points: AnyPoints) {
+  expect_plain_figures(points)
+}
+
+type Few = Int where 0 <= it <= 4
+type ClosePoints = List<(Few, i8)> where it.size <= 8
+
+// These often share a year or land on a half, and floats would lose their differences.
+test "the figures match the model, for close points far from zero" (points: ClosePoints) {
+  (year, distance) = each((1978, 0), (latest - 4, farthest - 128), (earliest, 128 - farthest))
+  expect_plain_figures(points.map(point => (year + point.0, Millimeters(distance + point.1))))
 }
