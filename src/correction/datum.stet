@@ -2,11 +2,13 @@
 //
 // No other module can make a Datum or get the number out of one, and only a raw Observation can be
 // corrected. So there's no way to write a second correction, or to pass off a raw position as
-// corrected. Keep it that way: a datum position leaves only as text.
+// corrected. Keep it that way: a datum position leaves only as text, or as one of the points of a
+// trend, which keeps nothing but their differences.
 pub module
 
 import model/observations { Observation }
 import model/records { BiasKey, BiasMeters, Biases }
+import ./trend { Point, Trend }
 
 pub sealed Datum
 
@@ -34,6 +36,14 @@ pub fn correct(observed: Observation, biases: Biases) -> Position {
 
 pub fn Correction.datum_text(self) -> Text { (reveal @datum).text() }
 
+// Returns the trend of corrected positions, at their datum distances.
+internal fn trend_of(corrected: [Position]) -> Trend? {
+  trend.fit(corrected.map(position => {
+    applied = position.correction else panic("a raw position has no place in a datum trend")
+    Point { year: position.observed.year, distance: millimeters(applied.datum) }
+  }))
+}
+
 // The position is corrected just if its own source and transect have a bias, and then by that one.
 pub spec fn uses_its_own_bias(position: Position, biases: Biases) -> Bool {
   key = BiasKey { source: position.observed.source, transect: position.observed.transect }
@@ -43,5 +53,5 @@ pub spec fn uses_its_own_bias(position: Position, biases: Biases) -> Bool {
   }
 }
 
-// This is for the claim on Position, which can't say `reveal` itself.
+// The claim on Position can't say `reveal` itself.
 fn millimeters(datum: Datum<DatumMeters>) -> Int { (reveal datum).units }
