@@ -335,6 +335,107 @@ test "names that differ only in case or leading zeros don't share a bias" with s
   })
 }
 
+const rates_header = "as_of,transect,basis,line,used,left_out,first_year,last_year,"
+  + "net_m,end_point_m_yr,regression_m_yr,std_error_m_yr,r2"
+
+fn load_rows(name: Str, source: Str, line: Str, year: Int, rows: Str) {
+  write_file("in.csv", "transect,proxy_m\n{rows}")
+  _ = output_of("store load {name} in.csv --source {source} --line {line} --year {year}")
+}
+
+fn revise_rows(rows: Str) {
+  write_file("in.csv", "source,transect,bias_m\n{rows}")
+  _ = output_of("store revise-biases in.csv")
+}
+
+fn record_five_revisions() {
+  load_rows("t-1930", "chart", "high-water", 1930, "T1,130\nT2,140.5\nT3,88\nT10,50\n")
+  load_rows("air-1980", "photo", "high-water", 1980, "T1,110\nT2,120.25\nT3,97\nT4,60\nT10,50.025")
+  load_rows("spring-2010", "lidar", "mhw", 2010, "T1,101\nT2,130\nT3,100\nT4,60\nT5,75\n")
+  revise_rows(
+    "chart,T1,12\nchart,T3,12\nphoto,T1,3\nphoto,T2,4\nphoto,T3,3\nphoto,T4,0\n"
+      + "lidar,T1,0\nlidar,T2,0\nlidar,T3,0\nlidar,T4,0\nlidar,T5,0\n"
+  )
+  load_rows("autumn-2010", "lidar", "mhw", 2010, "T1,95\nT2,127.5\nT4,59.999\nT5,71\n")
+}
+
+test "rates use only corrected positions, at their datum distances" with scenarios {
+  with_tool(() => {
+    record_five_revisions()
+    expect output_of("store rates") == """
+      {rates_header}
+      5,T1,datum,,4,0,1930,2010,-44.000,-0.550,-0.549,0.048,0.985
+      5,T2,datum,,3,1,1980,2010,4.500,0.150,0.150,0.072,0.812
+      5,T3,datum,,3,0,1930,2010,0.000,0.000,0.000,0.000,
+      5,T4,datum,,3,0,1980,2010,-0.001,0.000,0.000,0.000,0.250
+      5,T5,datum,,2,0,2010,2010,,,,,
+      5,T10,datum,,0,2,,,,,,,
+
+      """
+  })
+}
+
+test "a span and a revision choose what a rate uses" with scenarios {
+  with_tool(() => {
+    record_five_revisions()
+    expect output_of("store rates --from 1980 --to 2010 --as-of 4") == """
+      {rates_header}
+      4,T1,datum,,2,0,1980,2010,-12.000,-0.400,-0.400,,
+      4,T2,datum,,2,0,1980,2010,5.750,0.192,0.192,,
+      4,T3,datum,,2,0,1980,2010,0.000,0.000,0.000,,
+      4,T4,datum,,2,0,1980,2010,0.000,0.000,0.000,,
+      4,T5,datum,,1,0,2010,2010,,,,,
+      4,T10,datum,,0,1,,,,,,,
+
+      """
+  })
+}
+
+test "rates on a line use its raw positions, from any source" with scenarios {
+  with_tool(() => {
+    record_five_revisions()
+    expect output_of("store rates --line high-water") == """
+      {rates_header}
+      5,T1,proxy,high-water,2,2,1930,1980,-20.000,-0.400,-0.400,,
+      5,T2,proxy,high-water,2,2,1930,1980,-20.250,-0.405,-0.405,,
+      5,T3,proxy,high-water,2,1,1930,1980,9.000,0.180,0.180,,
+      5,T4,proxy,high-water,1,2,1980,1980,,,,,
+      5,T5,proxy,high-water,0,2,,,,,,,
+      5,T10,proxy,high-water,2,0,1930,1980,0.025,0.001,0.001,,
+
+      """
+  })
+}
+
+test "rates take any year, and quote a name with a comma" with scenarios {
+  (earliest, latest) = (Int.min_value(), Int.max_value())
+  with_tool(() => {
+    load_rows("a", "chart", "wet,dry", earliest, "\"N,1\",-1e12\n")
+    load_rows("b", "chart", "wet,dry", latest, "\"N,1\",1e12\n")
+    expect output_of("store rates --line wet,dry --from {earliest} --to {latest}") == """
+      {rates_header}
+      2,"N,1",proxy,"wet,dry",2,0,{earliest},{latest},2000000000000.000,0.000,0.000,,
+
+      """
+  })
+}
+
+test "a span that runs backward is a wrong command line, even with no store" with scenarios {
+  with_tool(() => {
+    ran = run_command("store rates --from 1981 --to 1980")
+    expect ran.exit_code == 2 and ran.stdout == "" and ran.stderr.contains("--from is later than")
+  })
+}
+
+test "rates need a revision that exists" with scenarios {
+  with_tool(() => {
+    expect run_command("store rates") == refusal("nothing has been recorded in that store")
+    _ = output_of(load_chart)
+    expect output_of("store rates --as-of 0") == "{rates_header}\n"
+    expect run_command("store rates --as-of 2") == refusal("there's no revision 2; the latest is 1")
+  })
+}
+
 const load_dune = "store load dune chart.csv --source photo --line vegetation --year 1990"
 
 test "a source marks one line, so its bias isn't applied to another" with scenarios {
@@ -558,7 +659,7 @@ test "a bias and a change of line at once act as if one came first" with scenari
 }
 
 test "a store that can't be used exits with 3, and isn't taken for an empty one" with scenarios {
-  command = each(load_chart, "store positions")
+  command = each(load_chart, "store positions", "store rates")
   with_tool(() => {
     write_file("store", "not a folder")
     ran = run_command(command)
@@ -584,6 +685,8 @@ test "damage to the last revision is reported, and nothing is written over it" w
     for command in ["store positions", "store revise-biases first.csv", "store revisions"] {
       expect_damaged(command)
     }
+
+    expect_damaged("store rates")
 
     expect scenarios.read_file_bytes("store/revisions.0") == log
   })

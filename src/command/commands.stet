@@ -5,6 +5,7 @@ import cli
 import io
 import system
 import correction/query
+import correction/rates { Scope }
 import model/history { History, is_state_after }
 import model/records { Change, Revision, Vintage, Year }
 import model/snapshot { Snapshot }
@@ -22,6 +23,7 @@ pub type Command =
   | load(vintage: Label, file: cli.File, Survey)  // add or replace a vintage (transect,proxy_m)
   | revise_biases(file: cli.File)                 // merge in biases (source,transect,bias_m)
   | positions(Question)                           // list where each transect stood
+  | rates(Study)                                  // list how fast each transect moved
   | biases(When)                                  // list the biases in force
   | revisions                                     // list the revisions
 
@@ -35,6 +37,13 @@ pub data Question {
   year: Year?,       // list only each transect's latest position in or before this year
   as_of: Revision?,  // answer as of this revision, and not the latest
 }
+
+pub data Study {
+  from: Year?,       // use only positions mapped in or after this year
+  to: Year?,         // use only positions mapped in or before this year
+  line: Label?,      // use the raw positions on this line, and not the corrected ones
+  as_of: Revision?,  // answer as of this revision, and not the latest
+} where not (from is some(first) and to is some(last) and first > last), "--from is later than --to"
 
 pub data When {
   as_of: Revision?,  // answer as of this revision, and not the latest
@@ -51,6 +60,11 @@ pub Survey is cli.Cli {
 }
 
 pub Question is cli.Cli { year as "--year YEAR", as_of as "--as-of REVISION" }
+
+pub Study is cli.Cli {
+  from as "--from YEAR", to as "--to YEAR", line as "--line NAME", as_of as "--as-of REVISION"
+}
+
 pub When is cli.Cli { as_of as "--as-of REVISION" }
 
 pub type Failure =
@@ -76,9 +90,11 @@ pub fn run(options: Options) {
 
   // A query is of the year and the revision that were asked for, and its answer is what's printed.
   claim before query.positions(snapshot, year) {
-    options.command is :positions(question)
-      and year == question.year
-      and is_state_as_of(snapshot, question.as_of)
+    match options.command {
+      :positions(question) => year == question.year and is_state_as_of(snapshot, question.as_of)
+      :rates(study) => year is none and is_state_as_of(snapshot, study.as_of)
+      else => false
+    }
   }
 
   claim before reports.positions(revision, printed) {
@@ -102,6 +118,7 @@ pub fn run(options: Options) {
     match options.command {
       :load(_, _, _) | :revise_biases(_) => record returned _
       :positions(_) => reports.positions returned _ and reports.positions.calls.size == 1
+      :rates(_) => reports.rates returned _ and reports.rates.calls.size == 1
       :biases(_) => reports.biases returned _
       :revisions => reports.revisions returned _
     }
@@ -118,6 +135,11 @@ pub fn run(options: Options) {
     :positions(question) => {
       (revision, snapshot) = read_snapshot(folder, question.as_of)
       print(() => reports.positions(revision, query.positions(snapshot, question.year)))
+    }
+    :rates(study) => {
+      (revision, snapshot) = read_snapshot(folder, study.as_of)
+      scope = study.scope()
+      print(() => reports.rates(revision, scope.basis, rates.by_transect(snapshot, scope)))
     }
     :biases(when) => {
       (revision, snapshot) = read_snapshot(folder, when.as_of)
@@ -198,6 +220,10 @@ fn read_snapshot(folder: Path, as_of: Revision?) -> (Revision, Snapshot) {
   snapshot = history.as_of(revision)
     else fail Failure.refused("there's no revision {revision}; the latest is {history.latest()}")
   (revision, snapshot)
+}
+
+fn Study.scope(self) -> Scope {
+  Scope { from: @from, to: @to, basis: if @line is some(line) { :proxy(line) } else { :datum } }
 }
 
 fn print(write: fn() fails io.Error | Failure) {

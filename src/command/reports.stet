@@ -2,13 +2,20 @@
 import csv
 import io
 import correction/datum { Position }
+import correction/rates { Basis, Rate }
+import correction/trend { Figure }
 import model/history { History }
-import model/records { Biases, Change, Revision }
+import model/records { Biases, Change, Revision, Year }
 import ./order
 
 const position_columns: List<Text> = [
   "as_of", "transect", "status", "year", "vintage", "source", "line", "proxy_m", "bias_m",
   "datum_m",
+]
+
+const rate_columns: List<Text> = [
+  "as_of", "transect", "basis", "line", "used", "left_out", "first_year", "last_year", "net_m",
+  "end_point_m_yr", "regression_m_yr", "std_error_m_yr", "r2",
 ]
 
 internal fn revisions(history: History) {
@@ -34,6 +41,14 @@ internal fn positions(as_of: Revision, by_transect: Map<Str, List<Position>>) {
   }
 
   print_transects(as_of, order.sorted(by_transect.keys(), order.key), by_transect)
+}
+
+internal fn rates(as_of: Revision, basis: Basis, by_transect: Map<Str, Rate>) {
+  print_each(
+    row(rate_columns),
+    order.sorted(by_transect.keys(), order.key),
+    transect => rate_row(as_of, transect, basis, by_transect[transect]),
+  )
 }
 
 fn print_transects(as_of: Revision, transects: [Str], by_transect: Map<Str, List<Position>>) {
@@ -138,6 +153,35 @@ fn position_row(as_of: Revision, position: Position) -> Text {
     datum,
   ])
 }
+
+fn rate_row(as_of: Revision, transect: Str, basis: Basis, rate: Rate) -> Text {
+  (kind, line): (Str, Str) = match basis {
+    :datum => ("datum", "")
+    :proxy(name) => ("proxy", name)
+  }
+
+  row([
+    "{as_of}",
+    transect,
+    kind,
+    line,
+    "{rate.used}",
+    "{rate.left_out}",
+    year_cell(rate.first_year),
+    year_cell(rate.last_year),
+    figure_cell(rate.trend?.net),
+    figure_cell(rate.trend?.end_point),
+    figure_cell(rate.trend?.regression),
+    figure_cell(rate.trend?.std_error),
+    figure_cell(rate.trend?.r2),
+  ])
+}
+
+fn year_cell(year: Year?) -> Text {
+  if year is some(known) { "{known}" } else { "" }
+}
+
+fn figure_cell(figure: Figure?) -> Text { figure?.text() else "" }
 
 fn row(cells: [Text]) -> Text {
   claim if cells.size > 0 { reads_as(result, cells) }
