@@ -427,6 +427,25 @@ test "a span that runs backward is a wrong command line, even with no store" wit
   })
 }
 
+test "a line is refused unless it has a position at that revision, in any year" with scenarios {
+  with_tool(() => {
+    _ = output_of(load_chart)
+    _ = output_of(load_photo)
+    write_file("photo.csv", "transect,proxy_m\n")
+    _ = output_of(load_photo)
+    (line, revision) = each(("Wet-dry", 2), ("high-water", 0), ("wet-dry", 1), ("wet-dry", 3))
+    expect run_command("store rates --line {line} --as-of {revision}")
+      == refusal("no position is on the {line} line at revision {revision}")
+    expect output_of("store rates --line wet-dry --to 1977 --as-of 2") == """
+      {rates_header}
+      2,1,proxy,wet-dry,0,1,,,,,,,
+      2,2,proxy,wet-dry,0,1,,,,,,,
+      2,10,proxy,wet-dry,0,0,,,,,,,
+
+      """
+  })
+}
+
 test "rates need a revision that exists" with scenarios {
   with_tool(() => {
     expect run_command("store rates") == refusal("nothing has been recorded in that store")
@@ -601,6 +620,7 @@ test "a wrong command line exits with 2" with scenarios {
   with_tool(() => {
     expect run_command("store load a chart.csv --source chart --year 1934").exit_code == 2
     expect run_command("store load a chart.csv --source 'x ' --line wet --year 1934").exit_code == 2
+    expect run_command("store rates --line 'wet '").exit_code == 2
   })
 }
 

@@ -138,6 +138,10 @@ pub fn run(options: Options) {
     }
     :rates(study) => {
       (revision, snapshot) = read_snapshot(folder, study.as_of)
+      if study.line is some(line) and not snapshot.has_position_on(line) {
+        fail Failure.refused("no position is on the {line} line at revision {revision}")
+      }
+
       scope = study.scope()
       print(() => reports.rates(revision, scope.basis, rates.by_transect(snapshot, scope)))
     }

@@ -35,6 +35,10 @@ pub fn Snapshot.has_bias_for(self, source: Name) -> Bool {
   @biases.any((key, _) => key.source == source)
 }
 
+pub fn Snapshot.has_position_on(self, line: Str) -> Bool {
+  @vintages.any((_, vintage) => vintage.line == line and not vintage.positions.is_empty())
+}
+
 // Returns a vintage that says this one's source marks some other line. A bias belongs to a source,
 // so it can be right for only one line. A vintage with no positions doesn't count, so that one can
 // be emptied to take it back.
