@@ -3,7 +3,7 @@ import codec
 import server/scenarios {
   CommandResult, check_all_or_nothing, check_concurrent, run_command, write_file,
 }
-import ./plain_store { PlainStore, Request, Three, meters, sources, transects }
+import ./plain_store { PlainStore, Request, Study, Three, meters, sources, transects }
 
 fn with_tool(scene: fn()) {
   files: [(Str, [u8]); 4] = [
@@ -678,6 +678,16 @@ test "a bias and a change of line at once act as if one came first" with scenari
   })
 }
 
+test "rates that run while biases are revised see all of them or none" with scenarios {
+  set_time_limit(120s)
+  with_tool(() => {
+    _ = output_of(load_chart)
+    _ = output_of(load_photo)
+    _ = output_of("store revise-biases first.csv")
+    check_concurrent("store rates", "store revise-biases second.csv", reads: reads)
+  })
+}
+
 test "a store that can't be used exits with 3, and isn't taken for an empty one" with scenarios {
   command = each(load_chart, "store positions", "store rates")
   with_tool(() => {
@@ -828,6 +838,35 @@ test "every receipt, and every answer as of each revision, matches the model" (
 
     expect run_command("store positions --as-of {latest + 1}")
       == refusal("there's no revision {latest + 1}; the latest is {latest}")
+  })
+}
+
+fn run_rates(study: Study, revision: Int) -> CommandResult {
+  var command = "store rates --as-of {revision}"
+  if study.from is some(year) { command.add(" --from {year}") }
+  if study.to is some(year) { command.add(" --to {year}") }
+  if study.line is some(line) { command.add(" --line {line.name}") }
+  run_command(command)
+}
+
+// A span often leaves too little for any figure, so each history is also asked without one.
+test "the rates as of each revision match the model" (steps: Steps, asked: Study) with scenarios {
+  set_time_limit(120s)
+  with_tool(() => {
+    model = take_steps(steps)
+    if model.recorded.is_empty() { return }
+    for revision in 0..=model.recorded.size {
+      for study in [asked, Study { ..asked, from: none, to: none }] {
+        ran = run_rates(study, revision)
+        if study.from is some(from) and study.to is some(to) and from > to {
+          expect ran.exit_code == 2 and ran.stdout == ""
+        } else if model.as_of(revision).rates(study) is some(answer) {
+          expect ran.exit_code == 0 and ran.stdout == answer
+        } else {
+          expect ran.exit_code == 1 and ran.stdout == "" and ran.stderr.contains("no position is")
+        }
+      }
+    }
   })
 }
 

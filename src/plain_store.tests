@@ -1,5 +1,6 @@
 // A model of the spec, which shares no code with the program and takes nothing from its output. Its
 // world is small, so that steps often meet the same vintage, source, line, transect or year.
+import correction/plain_trend
 
 pub type Three = Int where 0 <= it <= 2
 pub type Cells = [i8?; 3]  // Quarters of a meter, by transect.
@@ -82,6 +83,45 @@ pub fn PlainStore.positions(self, year: Three?) -> Text {
   }
 
   answer
+}
+
+pub data Study { from: Three?, to: Three?, line: Line? }
+
+// Returns none if no position is on the line.
+pub fn PlainStore.rates(self, study: Study) -> Text? {
+  if study.line is some(line) {
+    if not @vintages().any(load => load.line == line and count(load.cells) > 0) { return none }
+  }
+
+  var answer = "as_of,transect,basis,line,used,left_out,first_year,last_year,"
+  answer.add("net_m,end_point_m_yr,regression_m_yr,std_error_m_yr,r2\n")
+  for transect, name in transects {
+    if @position_rows(transect).is_empty() { continue }
+    answer.add("{@recorded.size},{name},{@rate_cells(transect, study)}\n")
+  }
+
+  answer
+}
+
+fn PlainStore.rate_cells(self, transect: Int, study: Study) -> Text {
+  var used = List<(Int, Int)>(), left_out = 0
+  for load in @vintages() {
+    proxy = load.cells[transect] else continue
+    if study.from is some(from) and load.year < from { continue }
+    if study.to is some(to) and load.year > to { continue }
+    if study.line is none and @bias(load.source, transect) is some(bias) {
+      used.push((load.year, 250 * (Int(proxy) + bias)))
+    } else if study.line == load.line {
+      used.push((load.year, 250 * Int(proxy)))
+    } else {
+      left_out += 1
+    }
+  }
+
+  used.sort()
+  basis: Text = if study.line is some(line) { "proxy,{line.name}" } else { "datum," }
+  years: Text = if used.is_empty() { "," } else { "{used[0].0},{used[used.size - 1].0}" }
+  "{basis},{used.size},{left_out},{years},{plain_trend.figures(used)}"
 }
 
 fn count(cells: Cells) -> Int { cells.count(cell => cell is not none) }
