@@ -39,3 +39,14 @@ awk 'BEGIN {
 }' > expected
 "$PROGRAM" store positions --year 1955 > out
 cmp expected out
+
+# Every transect has the same figures, so this expects the same cells after each one's name.
+expect_rates() {
+  awk -v cells="$1" 'BEGIN { for (t = 1; t <= 100000; t++) print "11,T" t "," cells }' > expected
+  shift
+  "$PROGRAM" store rates "$@" > out
+  sed 1d out | cmp expected -
+}
+
+expect_rates 'datum,,10,0,1910,2000,8.000,0.089,0.097,0.006,0.970'
+expect_rates 'proxy,wet-dry,9,0,1920,2000,8.000,0.100,0.100,0.000,1.000' --line wet-dry --from 1920
