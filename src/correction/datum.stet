@@ -38,10 +38,27 @@ pub fn Correction.datum_text(self) -> Text { (reveal @datum).text() }
 
 // Returns the trend of corrected positions, at their datum distances.
 internal fn trend_of(corrected: [Position]) -> Trend? {
-  trend.fit(corrected.map(position => {
+  proved require every position in corrected { position.correction is not none }
+  claim any points: List<Point> {
+    trend.is_fit(result, points)
+      and points.size == corrected.size
+      and every at, position in corrected {
+        points[at].year == position.observed.year and is_datum_at(position, points[at].distance)
+      }
+  }
+
+  points = corrected.map(position => {
     applied = position.correction else panic("a raw position has no place in a datum trend")
     Point { year: position.observed.year, distance: millimeters(applied.datum) }
-  }))
+  })
+
+  trend.fit(points)
+}
+
+// The position has a bias, and this many millimeters is its raw position plus that bias.
+internal spec fn is_datum_at(position: Position, distance: Int) -> Bool {
+  position.correction is some(applied)
+    and distance == position.observed.proxy.units + applied.bias.units
 }
 
 // The position is corrected just if its own source and transect have a bias, and then by that one.

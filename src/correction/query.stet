@@ -71,7 +71,12 @@ fn on_transect(
 
 // Each position was recorded, was asked for and has its own bias, and no such position is left out
 // or given twice.
-spec fn is_answer(found: [Position], snapshot: Snapshot, transect: Str, year: Year?) -> Bool {
+internal spec fn is_answer(
+  found: [Position],
+  snapshot: Snapshot,
+  transect: Str,
+  year: Year?,
+) -> Bool {
   (every position in found {
     position.observed.transect == transect
       and is_recorded(position.observed, snapshot)
