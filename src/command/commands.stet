@@ -104,6 +104,20 @@ pub fn run(options: Options) {
       and identical(printed, answer)
   }
 
+  claim before rates.by_transect(snapshot, scope) {
+    options.command is :rates(study)
+      and is_scope_for(scope, study)
+      and is_state_as_of(snapshot, study.as_of)
+  }
+
+  claim before reports.rates(revision, basis, printed) {
+    options.command is :rates(study)
+      and is_revision_for(revision, study.as_of)
+      and last rates.by_transect(_, scope) returned answer
+      and basis == scope.basis
+      and identical(printed, answer)
+  }
+
   claim before reports.biases(revision, printed) {
     options.command is :biases(when)
       and is_revision_for(revision, when.as_of)
@@ -167,6 +181,13 @@ spec fn is_asked_for(change: Change, command: Command) -> Bool {
       identical(biases, listed)
     }
     else => false
+  }
+}
+
+spec fn is_scope_for(scope: Scope, study: Study) -> Bool {
+  scope.from == study.from and scope.to == study.to and match scope.basis {
+    :datum => study.line is none
+    :proxy(line) => study.line is some(named) and named == line
   }
 }
 

@@ -44,9 +44,24 @@ internal fn positions(as_of: Revision, by_transect: Map<Str, List<Position>>) {
 }
 
 internal fn rates(as_of: Revision, basis: Basis, by_transect: Map<Str, Rate>) {
+  // It prints the header, and then one row for each transect.
+  claim if succeeds {
+    any transects: List<Str> {
+      is_permutation(transects, by_transect.keys())
+        and has_printed_rates(as_of, basis, transects, by_transect)
+    }
+  }
+
+  print_rates(as_of, basis, order.sorted(by_transect.keys(), order.key), by_transect)
+}
+
+fn print_rates(as_of: Revision, basis: Basis, transects: [Str], by_transect: Map<Str, Rate>) {
+  proved require every transect in transects { by_transect.has(transect) }
+  claim if succeeds { has_printed_rates(as_of, basis, transects, by_transect) }
+
   print_each(
     row(rate_columns),
-    order.sorted(by_transect.keys(), order.key),
+    transects,
     transect => rate_row(as_of, transect, basis, by_transect[transect]),
   )
 }
@@ -81,6 +96,18 @@ spec fn has_printed(
   io.printed()
     == row(position_columns).bytes
       + transects.flat_map(transect => transect_rows(as_of, transect, by_transect[transect]).bytes)
+}
+
+spec fn has_printed_rates(
+  as_of: Revision,
+  basis: Basis,
+  transects: [Str],
+  by_transect: Map<Str, Rate>,
+) -> Bool {
+  io.printed()
+    == row(rate_columns).bytes + transects.flat_map(
+      transect => rate_row(as_of, transect, basis, by_transect[transect]).bytes
+    )
 }
 
 fn revision_row(revision: Int, change: Change) -> Text {
@@ -155,6 +182,10 @@ fn position_row(as_of: Revision, position: Position) -> Text {
 }
 
 fn rate_row(as_of: Revision, transect: Str, basis: Basis, rate: Rate) -> Text {
+  claim any cells: List<Text> {
+    reads_as(result, cells) and shows_rate(cells, as_of, transect, basis, rate)
+  }
+
   (kind, line): (Str, Str) = match basis {
     :datum => ("datum", "")
     :proxy(name) => ("proxy", name)
@@ -243,6 +274,47 @@ spec fn shows_unmapped(cells: [Text], as_of: Revision, transect: Str) -> Bool {
     and every column in position_columns {
       column is "as_of" | "transect" | "status" or cell(cells, column) == ""
     }
+}
+
+spec fn shows_rate(
+  cells: [Text],
+  as_of: Revision,
+  transect: Str,
+  basis: Basis,
+  rate: Rate,
+) -> Bool {
+  opaque  // The proof of print_each gets lost if it looks in here.
+  cells.size == rate_columns.size
+    and rate_cell(cells, "as_of") == signed_decimal(as_of)
+    and rate_cell(cells, "transect") == transect
+    and match basis {
+      :datum => rate_cell(cells, "basis") == "datum" and rate_cell(cells, "line") == ""
+      :proxy(line) => rate_cell(cells, "basis") == "proxy" and rate_cell(cells, "line") == line
+    }
+    and rate_cell(cells, "used") == signed_decimal(rate.used)
+    and rate_cell(cells, "left_out") == signed_decimal(rate.left_out)
+    and rate_cell(cells, "first_year") == year_or_blank(rate.first_year)
+    and rate_cell(cells, "last_year") == year_or_blank(rate.last_year)
+    and rate_cell(cells, "net_m") == figure_or_blank(rate.trend?.net)
+    and rate_cell(cells, "end_point_m_yr") == figure_or_blank(rate.trend?.end_point)
+    and rate_cell(cells, "regression_m_yr") == figure_or_blank(rate.trend?.regression)
+    and rate_cell(cells, "std_error_m_yr") == figure_or_blank(rate.trend?.std_error)
+    and rate_cell(cells, "r2") == figure_or_blank(rate.trend?.r2)
+}
+
+spec fn rate_cell(cells: [Text], column: Str) -> [u8]? {
+  at = try rate_columns.find_where(heading => heading == column)
+  (try cells.get(at)).bytes
+}
+
+spec fn year_or_blank(year: Year?) -> [u8] {
+  known = year else return []
+  signed_decimal(known)
+}
+
+spec fn figure_or_blank(figure: Figure?) -> [u8] {
+  known = figure else return []
+  fixed_point_text(known.units, 3)
 }
 
 // Returns the cell that's under this heading.
