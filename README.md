@@ -1,7 +1,7 @@
 # Shoreline Vintage Store
 
 Keeps shoreline vintages and their proxy-to-datum biases in a folder, and answers where each
-transect stood in any year, as of any past revision.
+transect stood in any year, and how fast it moved, as of any past revision.
 
 Build it with `stet build -o tmp/shoreline`, and put that file on your PATH.
 
@@ -41,6 +41,7 @@ up or restore it, copy all of its files while nothing is being recorded.
 | `load VINTAGE FILE --source NAME --line NAME --year YEAR` | Adds a vintage, or replaces the whole of the one with that name |
 | `revise-biases FILE` | Merges biases into the prior ones. Those that it doesn't list stay |
 | `positions [--year YEAR] [--as-of REVISION]` | Lists every position, or each transect's latest in or before that year |
+| `rates [--from YEAR] [--to YEAR] [--line NAME] [--as-of REVISION]` | Lists each transect's change rates |
 | `biases [--as-of REVISION]` | Lists the biases in force |
 | `revisions` | Lists what each revision recorded |
 
@@ -64,14 +65,62 @@ the output couldn't be used. If a command that records is interrupted, run it ag
 
 Each command reads the whole history into memory. With 2 million positions and 500,000 biases, a
 load or a query for one year takes about a second and up to 600 MB. If each position is on its own
-transect, that query takes about 3 seconds and 800 MB.
+transect, that query takes about 3 seconds and 800 MB. The rates of a million positions take 1 to
+3 seconds and up to 500 MB, and take longest if each transect has few.
+
+## Change rates
+
+This goes on from the example above.
+
+```sh
+printf 'transect,proxy_m\n1,101\n2,118\n' > lidar.csv
+printf 'source,transect,bias_m\nlidar,1,0\nlidar,2,0\n' > zero.csv
+
+shoreline coast load lidar-2010 lidar.csv --source lidar --line mhw --year 2010
+shoreline coast revise-biases zero.csv
+shoreline coast rates --from 1930 --as-of 6
+```
+
+```
+as_of,transect,basis,line,used,left_out,first_year,last_year,net_m,end_point_m_yr,regression_m_yr,std_error_m_yr,r2
+6,1,datum,,3,0,1934,2010,-39.500,-0.520,-0.526,0.070,0.983
+6,2,datum,,1,2,2010,2010,,,,,
+6,3,datum,,0,1,,,,,,,
+```
+
+There's a row for each transect that `positions` lists at that revision, in the same order. Only
+positions mapped from `--from` to `--to` count, with both years included, and an earlier one isn't
+carried forward. Without `--line`, a rate uses only corrected positions, at their `datum_m`. So
+transect 2, whose chart and photo have no bias, has no figures. With `--line`, it uses only the
+positions on that line, from any source, at their raw `proxy_m`, even if they have a bias. A line that
+has no position at that revision is refused.
+
+| Column | What it holds |
+|-|-|
+| `as_of` | The revision. Give it to `--as-of` to get the same rates again |
+| `basis`, `line` | `datum` and a blank, or with `--line`, `proxy` and that line |
+| `used` | How many positions were used |
+| `left_out` | How many of the transect's other positions are within the span |
+| `first_year`, `last_year` | The earliest and latest years used. They're blank if none was |
+| `net_m` | The last year's distance minus the first year's. If such a year has several positions, its distance is their mean |
+| `end_point_m_yr` | That movement, divided by the years between them |
+| `regression_m_yr` | The least-squares slope of distance against year, with a point for each position |
+| `std_error_m_yr` | That slope's standard error, √(RSS / ((`used` − 2) × SY)) |
+| `r2` | 1 − RSS / SD |
+
+RSS is the sum of the squared residuals. SY and SD are the sums of the squared differences of the years
+and of the distances from their means.
+
+Seaward is positive, so erosion is negative. The five figures are blank unless two different years are
+used. The last two also need three positions, and `r2` is blank if every distance is the same. Each is
+its exact value, rounded once to three decimal places, with a half going away from zero.
 
 ## Layers
 
 | Folder in src/ | Its job |
 |-|-|
 | model | Vintages, biases, and their state at each revision |
-| correction | Corrects positions, and answers queries |
+| correction | Corrects positions, answers queries, and works out rates |
 | storage | The write-ahead log. Only this layer may change files |
 | command | The command line, and CSV in and out |
 
@@ -96,6 +145,19 @@ one can't be passed back to be corrected. It can't tell if someone types correct
   none. The order of the rows is only tested.
 - Each of those rows reads back as CSV, with each value under its own heading. It says `corrected` and
   has a `datum_m` just if the position has a bias, and that number is `proxy_m` + `bias_m`.
+
+**Proved of the rates:**
+- `rates` asks about the span, the line and the revision that it was given. If it succeeds, it has
+  printed a header, and one row for each transect that a vintage crosses at that revision. Each row
+  reads back as CSV, with each value under its own heading. The order of the rows is only tested.
+- A rate uses just the positions described above, each once, as they stood at that revision, and its
+  counts and years are theirs. Adding revisions doesn't change it.
+- A `datum` rate uses only corrected positions, at `proxy_m` + `bias_m`. A `proxy` rate uses only raw
+  positions, all on the line that's named.
+- Each figure is its exact value, rounded once, and is blank just where that's said above. That the
+  arithmetic never panics at the largest years and distances is only tested.
+- If all of a transect's corrected positions are at one distance, its `datum` rate shows no movement,
+  wherever its uncorrected ones lie.
 
 **Proved of the store:**
 - The change that's recorded has the command's options, and all of the decoded rows and no others.
@@ -127,8 +189,11 @@ memory.
   or cut off in turn, any two files harmed together, and a copy stopped at each file.
 - Parsing the command line and CSV, opening the files that were named, accepting a valid file or query,
   the messages and the exit codes.
+- That `rates` refuses a line with no positions, and a span that runs backward.
 - The rows that `biases` and `revisions` print.
 - That a store from an earlier version answers as it did, though it holds what's now refused.
 
 On generated histories, every receipt, the refusals of a second line, and the whole output of
-`positions`, `biases` and `revisions` are compared with a plain model that numbers its own revisions.
+`positions`, `rates`, `biases` and `revisions` are compared with a plain model that numbers its own
+revisions. Its figures are worked out in exact fractions, and are also compared on generated years and
+distances of every size.
