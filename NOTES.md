@@ -1,7 +1,11 @@
 # Notes
 
 ## Open questions about the spec
-None.
+- Should `load --distance-column datum_m` ever be allowed? The ticket lets any column be named, but
+  `datum_m` is where `positions` prints corrected distances. Loaded as raw ones, they'd get a bias again,
+  which rule 1 forbids. A copy of that output with its other columns removed can't be told from another
+  study's file, so that one heading is refused in any file, with exit code 1. If such a column really is
+  uncorrected, or its source marks the datum, its heading still has to be changed by hand.
 
 ## Rules that must always hold
 1. A position is corrected at most once. A revised bias takes the old one's place, and never adds
@@ -21,6 +25,8 @@ None.
     that revision. Nothing recorded later changes it.
 11. Every figure of a rate is exact until its one rounding, for any distances and years that a store
     can hold.
+12. A load that succeeds records just the transects and distances in the chosen columns, one pair for
+    each row that isn't empty.
 
 ## Other rules
 - A year's position is the latest mapped in or before it, shown with the year it was mapped. Nothing is
@@ -36,12 +42,18 @@ None.
   second row for the same transect, or for the same source and transect in a list of biases. A row
   that's empty, or has only commas, is skipped.
 - Cells and headings are trimmed of spaces and tabs.
+- `load` takes its transects and distances from the columns that `--transect-column` and
+  `--distance-column` name, and never falls back on `transect` or `proxy_m`. Taking both from one column
+  is a wrong command line, even if one of the options was left off. The headings aren't recorded.
+- A file that repeats a heading exactly is refused, even if those columns are ignored. A row with a cell
+  only in an ignored column isn't empty, so it refuses the file too.
 - If a file given to `load` has a column headed `source`, `line` or `year`, each of its cells has to be
   blank or match that option. A year is compared as a whole number, written as `--year` takes it, so
   `01978` matches 1978, and a cell that isn't one, such as `1978.0`, differs. The message names the
-  column and the file's line.
-- Other columns, including `vintage`, are ignored. So loading the output of `positions` reads its raw
-  positions, and never its corrected ones.
+  column and the file's line. That holds even if the column is chosen for the transects or distances.
+- Other columns are ignored, including `vintage`, and a `transect` or `proxy_m` that wasn't chosen.
+  `--distance-column datum_m` is refused. So loading the output of `positions` never reads its corrected
+  positions.
 - A no-break space (U+00A0) anywhere in a transect cell refuses the file, and so does one in a source
   cell of a list of biases. The message names the file's line. `--source` takes one, though no list of
   biases can then name that source.
