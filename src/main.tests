@@ -73,6 +73,10 @@ test "a vintage with one bad row records nothing" with scenarios {
       "proxy_m: there's no column with this name (no field matches 'datum_m'), on line 1",
     ),
     ("", "transect: there's no column with this name, on line 1"),
+    ("\n\ntransect\n", "proxy_m: there's no column with this name, on line 3"),
+    ("transect,proxy_m,note\n,,\n,,gap\n", "transect: can't be blank, on line 3"),
+    ("transect,proxy_m\n , \n", "transect: can't be blank, on line 2"),
+    ("transect,proxy_m, proxy_m\n1,5,6\n", " proxy_m: appears twice, on line 2"),
   )
   with_tool(() => {
     write_file("chart.csv", contents)

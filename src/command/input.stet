@@ -6,6 +6,7 @@ internal data Invalid { message: Text }
 
 // What's trimmed from each cell and heading.
 const padding = ascii_set(" \t")
+const trimmed = csv.RecordOptions { trim_cells: true }
 
 // The column is proxy_m, as in the output of `positions`. So if that output is loaded again, it's
 // the raw positions that are read, and not the corrected ones beside them.
@@ -42,13 +43,13 @@ internal fn positions(text: Str, source: Str, line: Str, year: Year) -> Map<Name
 
   // Every row is kept, and nothing else is.
   claim if succeeds {
-    any rows<PositionRow>(_) returned read {
+    any position_rows(_) returned read {
       result.size == read.size and every row in read { result.get(row.transect) == row.proxy() }
     }
   }
 
   var by_transect = Map<Name, ProxyMeters>()
-  listed = rows<PositionRow>(text)
+  listed = position_rows(text) catch e { fail Invalid { message: "{e}" } }
   check_own_columns(text, source, line, year) catch csv.ParseError(e) {
     fail Invalid { message: "{e}" }
   }
@@ -108,8 +109,28 @@ fn BiasRow.key(self) -> BiasKey {
 }
 
 fn rows<T: csv.Csv + Owned>(text: Str) -> List<T> {
-  csv.decode<T>(text, ',', csv.RecordOptions { trim_cells: true }) catch e {
-    fail Invalid { message: "{e}" }
+  csv.decode<T>(text, ',', trimmed) catch e { fail Invalid { message: "{e}" } }
+}
+
+fn position_rows(text: Str) -> List<PositionRow> {
+  var reader = csv.named_reader(text, ',')
+  check_header(reader.names, reader.line)
+
+  var listed = List<PositionRow>()
+  while reader.next() {
+    if reader.row.all(cell => cell.is_empty()) { continue }
+    listed.push(reader.decode<PositionRow>(trimmed))
+  }
+
+  listed
+}
+
+// A reader only misses a column when it decodes a row, and the file may have none.
+fn check_header(names: [Text], line: Int) {
+  var header = ""
+  csv.add_exact_row(edit header, names, ',')
+  _ = csv.decode<PositionRow>(header, ',', trimmed) catch csv.RecordError(e) {
+    fail csv.RecordError { ..e, line }
   }
 }
 
