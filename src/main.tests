@@ -178,6 +178,95 @@ test "a file is refused just if a row contradicts an option, and the first such 
   })
 }
 
+const gis_columns = "--transect-column TransectID --distance-column Distance"
+
+test "files load under their own headings, which aren't recorded" with scenarios {
+  with_tool(() => {
+    write_file(
+      "chart.csv",
+      "OBJECTID, TransectID ,Uncertainty,Distance\n1,T1,4.4,130\n2,T2,4.4,140.5\n",
+    )
+    expect output_of("{load_chart} {gis_columns}") == "recorded revision 1\n"
+    write_file("chart.csv", "transect,proxy_m,ID\nx,140.500,T2\nx,1.3e2,T1\n")
+    expect output_of("{load_chart} --transect-column ID") == "unchanged at revision 1\n"
+    write_file("photo.csv", "transect,proxy_m,Dist (m)\nT1,999,110\nT2,n/a,120.25\n")
+    expect output_of("{load_photo} --distance-column 'Dist (m)'") == "recorded revision 2\n"
+
+    write_file("photo.csv", "transect,proxy_m,Offset_m\nT1,1,2\n")
+    expect run_command("{load_photo} --distance-column offset_m") == refusal(
+      "photo.csv: offset_m: there's no column with this name (no field matches 'Offset_m'), on line 1"
+    )
+    write_file("photo.csv", "TransectID,Distance\nT1,110\nT2,120.2501\n")
+    expect run_command("{load_photo} {gis_columns}")
+      == refusal("photo.csv: Distance: must be a number with at most 3 decimal places, on line 3")
+
+    write_file("first.csv", "source,transect,bias_m\nchart,T1,12\nphoto,T1,3\n")
+    expect output_of("store revise-biases first.csv") == "recorded revision 3\n"
+    expect output_of("store positions") == """
+      {header}
+      3,T1,corrected,1934,t-1934,chart,high-water,130.000,12.000,142.000
+      3,T1,corrected,1978,air-1978,photo,wet-dry,110.000,3.000,113.000
+      3,T2,uncorrected,1934,t-1934,chart,high-water,140.500,,
+      3,T2,uncorrected,1978,air-1978,photo,wet-dry,120.250,,
+
+      """
+  })
+}
+
+test "a file under its own headings is refused in its own words" with scenarios {
+  (contents, message) = each(
+    ("transect,proxy_m\n1,5\n", "TransectID: there's no column with this name, on line 1"),
+    ("TransectID,proxy_m\n", "Distance: there's no column with this name, on line 1"),
+    ("TransectID,Distance,transect\n ,5,T1\n", "TransectID: can't be blank, on line 2"),
+    ("TransectID,Distance,proxy_m\n,,\n,,5\n", "TransectID: can't be blank, on line 3"),
+    ("TransectID,Distance\nT\u{a0}1,5\n", "TransectID: can't hold a no-break space, on line 2"),
+    (
+      "TransectID, Distance\t\n1,1e13\n",
+      "Distance: must be -1000000000000 to 1000000000000, on line 2",
+    ),
+    ("TransectID,Distance,transect\n1,5,a\n1,6,b\n", "transect 1 has more than one position"),
+    ("TransectID,Distance, Distance\n1,5,6\n", "two columns have the same name, on line 1"),
+    ("TransectID,Distance,year\n1,5,1978\n", "year: doesn't match --year 1934, on line 2"),
+  )
+  with_tool(() => {
+    write_file("chart.csv", contents)
+    expect run_command("{load_chart} {gis_columns}") == refusal("chart.csv: {message}")
+    expect run_command("store revisions") == refusal("nothing has been recorded in that store")
+  })
+}
+
+test "a source, line or year column is checked even if it's chosen" with scenarios {
+  with_tool(() => {
+    write_file("chart.csv", "line,proxy_m\nT1,5\n")
+    expect run_command("{load_chart} --transect-column line")
+      == refusal("chart.csv: line: doesn't match --line high-water, on line 2")
+  })
+}
+
+test "a blank or padded heading, or one for both columns, is a wrong command line" with scenarios {
+  (options, words) = each(
+    ("--transect-column ''", "--transect-column"),
+    ("--transect-column ' ID'", "--transect-column"),
+    ("--distance-column ' '", "--distance-column"),
+    ("--distance-column 'proxy_m '", "--distance-column"),
+    ("--transect-column proxy_m", "one column"),
+    ("--distance-column transect", "one column"),
+    ("--transect-column ID --distance-column ID", "one column"),
+  )
+  with_tool(() => {
+    ran = run_command("{load_chart} {options}")
+    expect ran.exit_code == 2 and ran.stdout == "" and ran.stderr.contains(words)
+  })
+}
+
+test "load's help describes both column options" with scenarios {
+  with_tool(() => {
+    help = output_of("store load --help")
+    expect help.contains("--transect-column HEADING  the column that holds the transects")
+    expect help.contains("--distance-column HEADING  the column that holds the distances")
+  })
+}
+
 // R writes 100000 the first way, and NumPy writes every number the second way.
 test "a distance may have an exponent" with scenarios {
   with_tool(() => {
@@ -311,6 +400,19 @@ test "loading the corrected output again doesn't apply a bias twice" with scenar
     record_four_revisions()
     write_file("photo.csv", output_of("store positions --year 1978"))
     expect output_of(load_photo) == "unchanged at revision 4\n"
+  })
+}
+
+test "corrected distances can't be loaded as raw ones, even with nothing beside them"
+    with scenarios {
+  is_cut_down = each(false, true)
+  with_tool(() => {
+    record_four_revisions()
+    whole = output_of("store positions --year 1978")
+    write_file("photo.csv", if is_cut_down { "transect,datum_m\n1,113.000\n" } else { whole })
+    expect run_command("{load_photo} --distance-column datum_m")
+      == refusal("datum_m holds corrected distances; load the raw ones, as in proxy_m")
+    expect output_of("store positions --year 1978") == whole
   })
 }
 

@@ -28,10 +28,12 @@ pub type Command =
   | revisions                                     // list the revisions
 
 pub data Survey {
-  source: Label,  // the source that mapped it, which its biases name
-  line: Label,    // the proxy line that the source marks, such as wet-dry
-  year: Year,     // the year that it was mapped
-}
+  source: Label,                        // the source that mapped it, which its biases name
+  line: Label,                          // the proxy line that the source marks, such as wet-dry
+  year: Year,                           // the year that it was mapped
+  transect_column: Label = "transect",  // the column that holds the transects
+  distance_column: Label = "proxy_m",   // the column that holds the distances
+} where transect_column != distance_column, "the transects and the distances can't be in one column"
 
 pub data Question {
   year: Year?,       // list only each transect's latest position in or before this year
@@ -56,7 +58,11 @@ pub type Label = Text
 pub Options is cli.Cli { store as "STORE", command as "COMMAND" }
 
 pub Survey is cli.Cli {
-  source as "--source NAME", line as "--line NAME", year as "--year YEAR"
+  source as "--source NAME",
+  line as "--line NAME",
+  year as "--year YEAR",
+  transect_column as "--transect-column HEADING",
+  distance_column as "--distance-column HEADING"
 }
 
 pub Question is cli.Cli { year as "--year YEAR", as_of as "--as-of REVISION" }
@@ -141,8 +147,15 @@ pub fn run(options: Options) {
   folder = options.store.path()
   match options.command {
     :load(name, file, survey) => {
-      Survey { source, line, year } = survey
-      positions = read_csv(file, text => input.positions(text, source, line, year))
+      Survey { source, line, year, transect_column, distance_column } = survey
+
+      // That's where `positions` prints corrected distances, which would be given a bias again.
+      if distance_column == "datum_m" {
+        fail Failure.refused("datum_m holds corrected distances; load the raw ones, as in proxy_m")
+      }
+
+      headings = input.Headings { transect: transect_column, distance: distance_column }
+      positions = read_csv(file, text => input.positions(text, headings, source, line, year))
       record(folder, :vintage(Vintage { name, source, line, year, positions }))
     }
     :revise_biases(file) => record(folder, :biases(read_csv(file, input.biases)))
@@ -173,7 +186,7 @@ spec fn is_asked_for(change: Change, command: Command) -> Bool {
       and vintage.source == survey.source
       and vintage.line == survey.line
       and vintage.year == survey.year
-      and any input.positions(text, _, _, _) returned positions {
+      and any input.positions(text, _, _, _, _) returned positions {
         identical(vintage.positions, positions)
           and input.is_all_from(text, vintage.source, vintage.line, vintage.year)
       }

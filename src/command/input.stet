@@ -8,8 +8,10 @@ internal data Invalid { message: Text }
 const padding = ascii_set(" \t")
 const trimmed = csv.RecordOptions { trim_cells: true }
 
-// The column is proxy_m, as in the output of `positions`. So if that output is loaded again, it's
-// the raw positions that are read, and not the corrected ones beside them.
+// The headings of the columns that hold a file's transects and its distances.
+internal data Headings { transect: Text, distance: Text }
+
+// The chosen columns are renamed to match these fields.
 data PositionRow { transect: NameCell, proxy_m: InRange }
 data BiasRow { source: NameCell, transect: NameCell, bias_m: InRange }
 
@@ -38,18 +40,33 @@ Distance is FromText {
 }
 
 // Reads a file that's being loaded with this source, line and year.
-internal fn positions(text: Str, source: Str, line: Str, year: Year) -> Map<Name, ProxyMeters> {
+internal fn positions(
+  text: Str,
+  headings: Headings,
+  source: Str,
+  line: Str,
+  year: Year,
+) -> Map<Name, ProxyMeters> {
   claim if succeeds { is_all_from(text, source, line, year) }
 
   // Every row is kept, and nothing else is.
   claim if succeeds {
-    any position_rows(_) returned read {
+    any position_rows(_, _) returned read {
       result.size == read.size and every row in read { result.get(row.transect) == row.proxy() }
     }
   }
 
   var by_transect = Map<Name, ProxyMeters>()
-  listed = position_rows(text) catch e { fail Invalid { message: "{e}" } }
+  listed = position_rows(text, headings) catch e {
+    fail Invalid {
+      message: match e {
+        csv.ParseError(problem) => "{problem}"
+        csv.RecordError(problem) =>
+          "{csv.RecordError { ..problem, column: headings.name_in_file(problem.column) }}"
+      },
+    }
+  }
+
   check_own_columns(text, source, line, year) catch csv.ParseError(e) {
     fail Invalid { message: "{e}" }
   }
@@ -112,9 +129,10 @@ fn rows<T: csv.Csv + Owned>(text: Str) -> List<T> {
   csv.decode<T>(text, ',', trimmed) catch e { fail Invalid { message: "{e}" } }
 }
 
-fn position_rows(text: Str) -> List<PositionRow> {
+fn position_rows(text: Str, headings: Headings) -> List<PositionRow> {
   var reader = csv.named_reader(text, ',')
-  check_header(reader.names, reader.line)
+  check_header(reader.names.filter_map(name => headings.name_in_row(name)), reader.line)
+  reader.rename_columns(name => headings.name_in_row(name) else "")
 
   var listed = List<PositionRow>()
   while reader.next() {
@@ -123,6 +141,28 @@ fn position_rows(text: Str) -> List<PositionRow> {
   }
 
   listed
+}
+
+// Returns the name that a column is decoded under, or none if another column stands in for it.
+fn Headings.name_in_row(self, name: Str) -> Text? {
+  heading = name.trim_chars(padding)
+  if heading == @transect {
+    return if heading == "transect" { name } else { "transect" }
+  }
+
+  if heading == @distance {
+    return if heading == "proxy_m" { name } else { "proxy_m" }
+  }
+
+  if heading is "transect" | "proxy_m" { none } else { name }
+}
+
+fn Headings.name_in_file(self, name: Str) -> Text {
+  match name {
+    "transect" => @transect
+    "proxy_m" => @distance
+    else => name
+  }
 }
 
 // A reader only misses a column when it decodes a row, and the file may have none.

@@ -1,6 +1,12 @@
 type Millimeters = Int where -1_000_000_000_000_000 <= it <= 1_000_000_000_000_000
 type Places = Int where 0 <= it <= 20
 
+const usual = Headings { transect: "transect", distance: "proxy_m" }
+
+fn read_chart(text: Str, headings: Headings = usual) -> Map<Name, ProxyMeters> {
+  positions(text, headings, "chart", "wet-dry", 1934)
+}
+
 test "a distance has the same value wherever its exponent puts the point" (
   millimeters: Millimeters,
   places: Places,
@@ -9,8 +15,7 @@ test "a distance has the same value wherever its exponent puts the point" (
   point = digits.size - places
   sign = if millimeters < 0 { "-" } else { "" }
   cell = "{sign}{digits.first_bytes(point)}.{digits.last_bytes(places)}e{places - 3}"
-  expect positions("transect,proxy_m\n1,{cell}\n", "chart", "wet-dry", 1934)["1"].units
-    == millimeters
+  expect read_chart("transect,proxy_m\n1,{cell}\n")["1"].units == millimeters
   expect biases("source,transect,bias_m\nchart,1,{cell}\n").values()[0].units == millimeters
 }
 
@@ -43,7 +48,7 @@ test "a name is refused just if it has a no-break space, and is otherwise kept e
 // Reads a name from one of the three columns that hold one, beside a cell that's ignored.
 fn name_read_from(column: Int, name: Str) -> Text {
   match column {
-    0 => positions("transect,proxy_m,note\n{name},5,\u{a0}\n", "chart", "wet-dry", 1934).keys()[0]
+    0 => read_chart("transect,proxy_m,note\n{name},5,\u{a0}\n").keys()[0]
     1 => biases("source,transect,bias_m,note\nchart,{name},5,\u{a0}\n").keys()[0].transect
     else => biases("source,transect,bias_m,note\n{name},1,5,\u{a0}\n").keys()[0].source
   }
