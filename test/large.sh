@@ -27,6 +27,15 @@ awk 'BEGIN {
 "$PROGRAM" store load v11 vintage.csv --source s1 --line vegetation --year 2010 2>&1 |
   grep -q 'biases for the wet-dry line'
 
+# The last vintage again, under other headings, beside usual columns that hold something else.
+awk 'BEGIN {
+  print "proxy_m,Dist (m),transect,TransectID"
+  for (t = 1; t <= 100000; t++) printf "n/a,%d.25,x,T%d\n", t % 500 + 10, t
+}' > gis.csv
+"$PROGRAM" store load v10 gis.csv --source s0 --line wet-dry --year 2000 \
+  --transect-column TransectID --distance-column 'Dist (m)' > receipt
+test "$(cat receipt)" = 'unchanged at revision 11'
+
 test "$("$PROGRAM" store revisions | wc -l)" -eq 12
 test "$("$PROGRAM" store biases | wc -l)" -eq 200001
 test "$("$PROGRAM" store positions | grep -c ',corrected,')" -eq 1000000

@@ -53,3 +53,66 @@ fn name_read_from(column: Int, name: Str) -> Text {
     else => biases("source,transect,bias_m,note\n{name},1,5,\u{a0}\n").keys()[0].source
   }
 }
+
+// Any of these may head any column, and be chosen for either job.
+table Heading | text: Str   | in_file: Str {
+  transect    | "transect"  | "transect"
+  proxy       | "proxy_m"   | " proxy_m\t"
+  capital     | "Transect"  | "Transect "
+  comma       | "Dist, (m)" | "\"Dist, (m)\""
+  two_lines   | "Dist\n(m)" | "\"Dist\n(m)\""
+}
+
+// A message stays on one line.
+fn Heading.shown(self) -> Text { @text.replace("\n", `\u{a}`) }
+
+// A row of numbers has a different one in each cell, so a cell from the wrong place is noticed.
+type Row = numbers | commas | with_word_under(Heading)
+type Rows = List<Row> where it.size <= 4
+type Columns = List<Heading> where it.size <= 8
+
+test "a load reads just the chosen columns, or names the one that's missing or bad" (
+  drawn: Columns,
+  rows: Rows,
+) {
+  (transect, distance) = (each(Heading.all), each(Heading.all))
+  if transect == distance { return }  // That's a wrong command line.
+  columns = Set.of(drawn).keys()      // No file may repeat a heading.
+  header = columns.map(column => column.in_file).join(",")
+  var text = "{header}\n", expected = List<(Text, Int)>(), faults = List<Text>()
+  for chosen in [transect, distance] {
+    if not columns.has(chosen) {
+      faults.push("{chosen.shown()}: there's no column with this name")
+    }
+  }
+
+  // The usual heading is named with its padding, as it always was.
+  bad_column: Text = if distance is :proxy { ` proxy_m\u{9}` } else { distance.shown() }
+  for index, row in rows {
+    line = text.count("\n") + 1
+    cells = columns.map(column => cell_in(row, index, column))
+    text.add("{cells.join(",")}\n")
+    if row is :commas { continue }
+    if cell_in(row, index, distance).to_int() is some(meters) {
+      expected.push((cell_in(row, index, transect), meters * 1000))
+    } else {
+      faults.push("{bad_column}: must be a number with at most 3 decimal places, on line {line}")
+    }
+  }
+
+  read = read_chart(text, Headings { transect: transect.text, distance: distance.text }) catch e {
+    expect faults.first() is some(fault) and e.message.starts_with(fault)
+    return
+  }
+
+  expect faults == []
+  expect read.map((name, meters) => ("{name}", Int(meters.units))) == expected
+}
+
+fn cell_in(row: Row, index: Int, column: Heading) -> Text {
+  match row {
+    :commas => ""
+    :with_word_under(heading) if heading == column => "gap {index}"
+    else => "{10 * index + Int(column)}"
+  }
+}
