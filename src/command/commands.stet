@@ -94,6 +94,9 @@ pub fn run(options: Options) {
     }
   }
 
+  // The column that corrected distances are printed in is never chosen for raw ones.
+  claim before input.positions(_, headings, _, _, _) { headings.distance != "datum_m" }
+
   // A query is of the year and the revision that were asked for, and its answer is what's printed.
   claim before query.positions(snapshot, year) {
     match options.command {
@@ -186,8 +189,10 @@ spec fn is_asked_for(change: Change, command: Command) -> Bool {
       and vintage.source == survey.source
       and vintage.line == survey.line
       and vintage.year == survey.year
-      and any input.positions(text, _, _, _, _) returned positions {
+      and any input.positions(text, headings, _, _, _) returned positions {
         identical(vintage.positions, positions)
+          and headings.transect == survey.transect_column
+          and headings.distance == survey.distance_column
           and input.is_all_from(text, vintage.source, vintage.line, vintage.year)
       }
     (:revise_biases(_), :biases(biases)) => any input.biases(_) returned listed {

@@ -48,11 +48,15 @@ internal fn positions(
   year: Year,
 ) -> Map<Name, ProxyMeters> {
   claim if succeeds { is_all_from(text, source, line, year) }
+  claim if succeeds { result.size == filled_row_count(text) }
 
   // Every row is kept, and nothing else is.
   claim if succeeds {
-    any position_rows(_, _) returned read {
-      result.size == read.size and every row in read { result.get(row.transect) == row.proxy() }
+    any position_rows(read_text, chosen) returned read {
+      read_text == text
+        and chosen == headings
+        and result.size == read.size
+        and every row in read { result.get(row.transect) == row.proxy() }
     }
   }
 
@@ -130,12 +134,19 @@ fn rows<T: csv.Csv + Owned>(text: Str) -> List<T> {
 }
 
 fn position_rows(text: Str, headings: Headings) -> List<PositionRow> {
+  claim if succeeds { result.size == filled_row_count(text) }
+
   var reader = csv.named_reader(text, ',')
+  proof csv.table_splits_at_first_record(reader.names, csv.without_bom(text, true), ',')
   check_header(reader.names.filter_map(name => headings.name_in_row(name)), reader.line)
   reader.rename_columns(name => headings.name_in_row(name) else "")
 
   var listed = List<PositionRow>()
   while reader.next() {
+    invariant reader.separator_byte() == ',' and not reader.is_exact()
+    invariant listed.size + count_filled(csv.table_of(reader.remaining(), ','))
+      == filled_row_count(text)
+
     if reader.row.all(cell => cell.is_empty()) { continue }
     listed.push(reader.decode<PositionRow>(trimmed))
   }
@@ -145,7 +156,20 @@ fn position_rows(text: Str, headings: Headings) -> List<PositionRow> {
 
 // Returns the name that a column is decoded under, or none if another column stands in for it.
 fn Headings.name_in_row(self, name: Str) -> Text? {
+  // Just the chosen columns reach a row's fields, so there's no falling back on the usual ones.
+  claim if @transect != @distance {
+    (result is some(given) and is_headed(given, "transect")) == is_headed(name, @transect)
+  }
+
+  claim if @transect != @distance {
+    (result is some(given) and is_headed(given, "proxy_m")) == is_headed(name, @distance)
+  }
+
+  proof unpadded_heads_itself("transect")
+  proof unpadded_heads_itself("proxy_m")
+
   heading = name.trim_chars(padding)
+  prove is_headed(name, heading)
   if heading == @transect {
     return if heading == "transect" { name } else { "transect" }
   }
@@ -217,6 +241,25 @@ fn check_own_cells(reader: csv.Reader, source: Str, line: Str, year: Year) {
 
     fail Invalid { message: "{heading}: doesn't match --{heading} {option}, on line {reader.line}" }
   }
+}
+
+spec fn is_headed(name: [u8], heading: [u8]) -> Bool {
+  name.trim_chars(ascii_set(" \t")) == heading
+}
+
+proof fn unpadded_heads_itself(name: [u8]) {
+  require name.size > 0, name[0] > ' ', name[name.size - 1] > ' '
+  claim is_headed(name, name)
+}
+
+// How many rows below this CSV's header aren't empty.
+spec fn filled_row_count(text: [u8]) -> Int {
+  rows = csv.table_of(csv.without_bom(text, true), ',')
+  if rows.size == 0 { 0 } else { count_filled(rows[1..]) }
+}
+
+spec fn count_filled(rows: [List<List<u8>>]) -> Int {
+  rows.count(cells => any cell in cells { cell != "" })
 }
 
 // No row of this CSV says that it has another source, line or year.
