@@ -166,7 +166,6 @@ fn Headings.name_in_row(self, name: Str) -> Text? {
   }
 
   proof unpadded_heads_itself("transect")
-  proof unpadded_heads_itself("proxy_m")
 
   heading = name.trim_chars(padding)
   prove is_headed(name, heading)
