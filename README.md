@@ -38,7 +38,7 @@ up or restore it, copy all of its files while nothing is being recorded.
 
 | Command | What it does |
 |-|-|
-| `load VINTAGE FILE --source NAME --line NAME --year YEAR` | Adds a vintage, or replaces the whole of the one with that name |
+| `load VINTAGE FILE --source NAME --line NAME --year YEAR [--transect-column HEADING] [--distance-column HEADING]` | Adds a vintage, or replaces the whole of the one with that name |
 | `revise-biases FILE` | Merges biases into the prior ones. Those that it doesn't list stay |
 | `positions [--year YEAR] [--as-of REVISION]` | Lists every position, or each transect's latest in or before that year |
 | `rates [--from YEAR] [--to YEAR] [--line NAME] [--as-of REVISION]` | Lists each transect's change rates |
@@ -48,6 +48,20 @@ up or restore it, copy all of its files while nothing is being recorded.
 Distances are meters seaward of the baseline, to at most three decimal places, and
 `datum_m` = `proxy_m` + `bias_m`. A position with no bias is `uncorrected`, and has no `datum_m`. For a
 source that already marks the datum, record a bias of 0.
+
+`load` takes the transects from the column headed `transect`, and the distances from `proxy_m`. For a
+file with other headings, name its own with `--transect-column`, `--distance-column` or both:
+
+```sh
+printf 'OBJECTID,TransectID,Dist (m)\n7,1,130\n8,2,140.5\n' > gis.csv
+shoreline coast load t-1934 gis.csv --source chart --line high-water --year 1934 \
+  --transect-column TransectID --distance-column 'Dist (m)'
+```
+
+The headings aren't recorded, so after the example above, that prints `unchanged at revision 4`. The usual
+column is then ignored, and a file that lacks the named one is refused. A HEADING can't be blank, or
+begin or end with a space, and one column can't hold both. `--distance-column datum_m` is refused, since
+that's where `positions` prints corrected distances, which would get their bias twice.
 
 A source with a bias keeps its line, so give another line a new source name. If a loaded file has its
 own `source`, `line` or `year` column, each cell there has to be blank or match that option. Headings
@@ -128,7 +142,7 @@ its exact value, rounded once to three decimal places, with a half going away fr
 
 **The compiler enforces** that only src/correction/datum.stet can make a datum position, and that
 one can't be passed back to be corrected. It can't tell if someone types corrected numbers into a
-`proxy_m` column.
+`proxy_m` column, or loads them under any heading but `datum_m`.
 
 **Proved of the answers:**
 - A datum position is the recorded raw position plus exactly one bias, that of its own source and
@@ -161,6 +175,9 @@ one can't be passed back to be corrected. It can't tell if someone types correct
 
 **Proved of the store:**
 - The change that's recorded has the command's options, and all of the decoded rows and no others.
+- A load records as many positions as its file has rows that aren't empty. It asks for the columns that
+  its options name, and never for distances from `datum_m`. Just the chosen headings are matched to the
+  transect and the distance. That the decoded values are the cells under those headings is only tested.
 - No row of a loaded file has a `source`, `line` or `year` cell that contradicts what's recorded, and no
   transect or source that's recorded from a file has a no-break space. That other files are accepted is
   only tested.
@@ -189,6 +206,8 @@ memory.
   or cut off in turn, any two files harmed together, and a copy stopped at each file.
 - Parsing the command line and CSV, opening the files that were named, accepting a valid file or query,
   the messages and the exit codes.
+- That a load reads the cells of the chosen columns, or names the column that's missing or bad, on
+  generated files with their columns in any order.
 - That `rates` refuses a line with no positions, and a span that runs backward.
 - The rows that `biases` and `revisions` print.
 - That a store from an earlier version answers as it did, though it holds what's now refused.
