@@ -141,19 +141,19 @@ its exact value, rounded once to three decimal places, with a half going away fr
 ## What's proved and what's tested
 
 **The compiler enforces** that only src/correction/datum.stet can make a datum position, and that
-one can't be passed back to be corrected. It can't tell if someone types corrected numbers into a
-`proxy_m` column, or loads them under any heading but `datum_m`.
+one can't be passed back to be corrected. But the program can't tell that the numbers in a file were
+corrected already. If they're loaded under any heading but `datum_m`, they get their bias again.
 
 **Proved of the answers:**
 - A datum position is the recorded raw position plus exactly one bias, that of its own source and
   transect. A position has one just if that bias exists.
 - The state as of revision r has the last version of each vintage and bias recorded at or before r,
   and nothing else.
-- After a merge, each source and transect has its revised bias if there is one, and otherwise its
-  prior one.
 - A query of that state finds just the transects that its vintages cross, and just the positions that
   were asked for, each once.
 - Adding revisions changes neither that state nor the query's answer.
+- After `revise-biases`, each source and transect has its revised bias if there is one, and otherwise
+  its prior one.
 - `positions` asks about the year and the revision that it was given. If it succeeds, it has printed a
   header, one row for each position in the answer, and an `unmapped` row for each transect that has
   none. The order of the rows is only tested.
@@ -173,31 +173,34 @@ one can't be passed back to be corrected. It can't tell if someone types correct
 - If all of a transect's corrected positions are at one distance, its `datum` rate shows no movement,
   wherever its uncorrected ones lie.
 
-**Proved of the store:**
-- The change that's recorded has the command's options, and all of the decoded rows and no others.
-- A load records as many positions as its file has rows that aren't empty. It asks for the columns that
-  its options name, and never for distances from `datum_m`. Just the chosen headings are matched to the
-  transect and the distance. That the decoded values are the cells under those headings is only tested.
-- No row of a loaded file has a `source`, `line` or `year` cell that contradicts what's recorded, and no
-  transect or source that's recorded from a file has a no-break space. That other files are accepted is
-  only tested.
-- It's written to the log as at most one record, which reads back as that change. It's called new, and
-  written, just if it wasn't in force already.
-- A receipt is printed only after the log reports that it has synced its newest record. The receipt's
-  number is the count of the records that were replayed, and the new one if there is one.
-- Replaying makes one revision of each record, in order, and skips none.
-- The receipt's number is saved as the store's count before the receipt is printed. Every command
-  checks the log against the count, and nothing is answered or recorded if the log is shorter. Writing
-  and reading the count's file are only tested.
-- If each source marked one line before a record is written, each does after it.
-- Once a source has a bias and has had positions, no record that's written gives it positions on
-  another line.
-- Once the log is open, a change that keeps those two rules is added unless the write or the sync
-  fails. They aren't checked again when the log is replayed.
+**Proved of a loaded file:**
+- A vintage is recorded with the name, source, line and year that were given, and with one position for
+  each row of its file that isn't empty.
+- If a file is recorded, so is every position or bias that was read from it, and no others are.
+- A load with `--distance-column datum_m` records nothing.
+- No row of a vintage's file has a `source`, `line` or `year` cell that contradicts what's recorded.
+- No transect or source that's recorded from a file has a no-break space.
 
-These proofs stop at the log's library and the disk: that the log which a command opens holds the
-records that earlier commands wrote is only tested. None of them rules out a panic, or running out of
-memory.
+Reading the values is only tested: that each transect, distance and bias comes from the right column,
+and is what its cell says. So is reading every row of a list of biases.
+
+**Proved of the store:**
+- A load or a list of biases is written to the log as one record, which reads back as the same change.
+  If it's all in force already, nothing is written, and it's called `unchanged`.
+- `recorded revision N` or `unchanged at revision N` is printed only after the log reports that it's on
+  disk, and N has been saved as the store's count. N is the number of records that were read from the
+  log, plus the new one if there is one.
+- Each record that's read from the log becomes one revision, in the order that it was read.
+- Nothing is answered or recorded if the log has fewer revisions than the count. If the count's file,
+  revisions.count, is lost, this no longer protects the store.
+- No load gives a source positions on two lines at once.
+- Once a source has a bias and has had positions, no load gives it positions on another line.
+- Once the log is open, a change that keeps those two rules about lines is accepted, unless the disk
+  fails. The rules are checked when a change is recorded, and not when a store is read.
+
+These proofs stop at the store's files. That a command reads back every record that earlier ones wrote,
+in order, and the count that they saved, is only tested. No proof here rules out a panic, or running out
+of memory.
 
 **Only tested:**
 - Crash safety as a whole, by simulated kills, power cuts and disk failures at each file operation,
@@ -210,7 +213,8 @@ memory.
   generated files with their columns in any order.
 - That `rates` refuses a line with no positions, and a span that runs backward.
 - The rows that `biases` and `revisions` print.
-- That a store from an earlier version answers as it did, though it holds what's now refused.
+- That a store from an earlier version answers as it did, though it holds what's now refused. One that
+  has neither revisions.count nor revisions.end is refused as damaged (see REVIEWS.md).
 
 On generated histories, every receipt, the refusals of a second line, and the whole output of
 `positions`, `rates`, `biases` and `revisions` are compared with a plain model that numbers its own
