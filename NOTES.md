@@ -1,11 +1,7 @@
 # Notes
 
 ## Open questions about the spec
-- Should `load --distance-column datum_m` ever be allowed? The ticket lets any column be named, but
-  `datum_m` is where `positions` prints corrected distances. Loaded as raw ones, they'd get a bias again,
-  which rule 1 forbids. A copy of that output with its other columns removed can't be told from another
-  study's file, so that one heading is refused in any file, with exit code 1. If such a column really is
-  uncorrected, or its source marks the datum, its heading still has to be changed by hand.
+None.
 
 ## Rules that must always hold
 1. A position is corrected at most once. A revised bias takes the old one's place, and never adds
@@ -18,7 +14,8 @@
 6. Once a source has a bias and has had positions, no later load gives it positions on another line.
 7. No position is recorded under a source, line or year that its own row contradicts.
 8. A store that an earlier version wrote opens and answers every query as it did, even if it holds
-   something that's now refused.
+   something that's now refused. The exception is one with neither revisions.count nor revisions.end,
+   which is refused as damaged, since it can't be told from an unfinished copy.
 9. No rate mixes corrected with raw positions, or raw positions of two lines, and one that uses a raw
    position is never called `datum`.
 10. A rate as of a revision uses just the positions that were asked for, each once, as they stood at
@@ -27,6 +24,10 @@
     can hold.
 12. A load that succeeds records just the transects and distances in the chosen columns, one pair for
     each row that isn't empty.
+13. When a file is recorded, each line below its header that isn't skipped gives exactly one position
+    or bias.
+14. No bias is recorded whose own row contradicts its source's line.
+15. A refused or interrupted command never makes a lost revision harder to detect.
 
 ## Other rules
 - A year's position is the latest mapped in or before it, shown with the year it was mapped. Nothing is
@@ -52,8 +53,9 @@
   `01978` matches 1978, and a cell that isn't one, such as `1978.0`, differs. The message names the
   column and the file's line. That holds even if the column is chosen for the transects or distances.
 - Other columns are ignored, including `vintage`, and a `transect` or `proxy_m` that wasn't chosen.
-  `--distance-column datum_m` is refused. So loading the output of `positions` never reads its corrected
-  positions.
+  `--distance-column datum_m` is refused in any file, since a copy of the output of `positions` with its
+  other columns removed can't be told from another study's file. So loading that output never reads its
+  corrected positions.
 - A no-break space (U+00A0) anywhere in a transect cell refuses the file, and so does one in a source
   cell of a list of biases. The message names the file's line. `--source` takes one, though no list of
   biases can then name that source.
