@@ -85,6 +85,28 @@ test "a vintage with one bad row records nothing" with scenarios {
   })
 }
 
+const line_break = "a cell can't hold a line break or a lone quote, such as a ditto mark"
+
+test "a file with a line break in a cell or a heading records nothing" with scenarios {
+  revise = "store revise-biases photo.csv"
+  (command, contents, line) = each(
+    (load_photo, "transect,note,proxy_m\nT1,cliff,130\nT2,\",140\nT3,\",150\n", 3),
+    (load_photo, "transect,proxy_m,note\nT1,130,\"\nT2,140,\"cliff, steep\"\n", 2),
+    (load_photo, "transect,proxy_m,\"field\nnote\"\nT1,130,cliff\n", 1),
+    (load_photo, "transect,proxy_m\n\n\"T\r1\",130\n", 3),
+    (
+      revise,
+      "source,transect,bias_m,note\r\n,,,\r\nphoto,T1,1,lidar\r\nphoto,T2,2,\"\r\nphoto,T3,3,\"\r\n",
+      4,
+    ),
+  )
+  with_tool(() => {
+    write_file("photo.csv", contents)
+    expect run_command(command) == refusal("photo.csv: {line_break}, on line {line}")
+    expect run_command("store revisions") == refusal("nothing has been recorded in that store")
+  })
+}
+
 test "a file whose own columns contradict the options records nothing" with scenarios {
   (contents, column, option, line) = each(
     ("transect,source,year,proxy_m\nT1,chart,1934,130\n", "source", "photo", 2),
