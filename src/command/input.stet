@@ -48,7 +48,7 @@ internal fn positions(
   year: Year,
 ) -> Map<Name, ProxyMeters> {
   claim if succeeds { is_all_from(text, source, line, year) }
-  claim if succeeds { result.size == filled_row_count(text) }
+  claim if succeeds { result.size == lines_below_header(text) }
 
   // Every row is kept, and nothing else is.
   claim if succeeds {
@@ -88,6 +88,8 @@ internal fn positions(
 }
 
 internal fn biases(text: Str) -> Biases {
+  claim if succeeds { result.size == lines_below_header(text) }
+
   // Every row is kept, and nothing else is.
   claim if succeeds {
     any rows<BiasRow>(_) returned read {
@@ -249,6 +251,17 @@ spec fn is_headed(name: [u8], heading: [u8]) -> Bool {
 proof fn unpadded_heads_itself(name: [u8]) {
   require name.size > 0, name[0] > ' ', name[name.size - 1] > ' '
   claim is_headed(name, name)
+}
+
+// How many of the file's lines, other than its header, aren't blank rows. These are the lines that
+// an analyst sees, whatever CSV makes of the quotes in them.
+spec fn lines_below_header(text: Str) -> Int {
+  max(text.lines().count(line => not is_only_commas(line)) - 1, 0)
+}
+
+// An empty cell may be written in quotes.
+spec fn is_only_commas(line: [u8]) -> Bool {
+  every cell in line.parts(',') { cell == "" or cell == "\"\"" }
 }
 
 // How many rows below this CSV's header aren't empty.

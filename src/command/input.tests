@@ -116,3 +116,48 @@ fn cell_in(row: Row, index: Int, column: Heading) -> Text {
     else => "{10 * index + Int(column)}"
   }
 }
+
+// Reads a vintage's file or a list of biases, and returns each transect with its whole meters.
+fn read_either(text: Str, is_biases: Bool) -> List<(Text, Int)> {
+  if is_biases {
+    biases(text).map((key, bias) => ("{key.transect}", Int(bias.units) / 1000))
+  } else {
+    read_chart(text).map((name, proxy) => ("{name}", Int(proxy.units) / 1000))
+  }
+}
+
+table Note | in_file: Str           | is_whole: Bool {
+  plain    | "cliff"                | true
+  quoted   | "\"cliff, 12\"\" up\"" | true
+  ditto    | "\""                   | false
+  with_lf  | "\"a\nb\""             | false
+  with_cr  | "\"a\rb\""             | false
+  with_end | "\"a\r\n\""            | false
+}
+
+// The first is the heading of the notes.
+type Notes = List<Note> where 1 <= it.size <= 5
+
+test "each line gives one row, or the first cell that runs past its line is named" (notes: Notes) {
+  is_biases = each(false, true)
+  (column, ending) = (each(0..=4), each("\n", "\r\n"))
+  var text = "", expected = List<(Text, Int)>()
+  for at, note in notes {
+    var cells: List<Text> = ["source", "transect", "proxy_m", "bias_m"]
+    if at > 0 {
+      cells = ["chart", "T{at}", "{at}", "{at}"]
+      expected.push(("T{at}", at))
+    }
+
+    cells.insert(column, note.in_file)
+    text.add("{cells.join(",")}{ending}")
+  }
+
+  broken = notes.find_where(note => not note.is_whole)
+  read = read_either(text, is_biases) catch e {
+    expect broken is some(at) and e.message.ends_with("ditto mark, on line {at + 1}")
+    return
+  }
+
+  expect read == expected and broken is none
+}
