@@ -42,6 +42,8 @@ None.
 - One bad row refuses a whole file. That includes a blank transect, distance or bias's source, and a
   second row for the same transect, or for the same source and transect in a list of biases. A row
   that's empty, or has only commas, is skipped.
+- A CR inside a quoted cell is a line break too. A quote that isn't closed on its own line gets the same
+  message, whatever follows it.
 - Cells and headings are trimmed of spaces and tabs.
 - `load` takes its transects and distances from the columns that `--transect-column` and
   `--distance-column` name, and never falls back on `transect` or `proxy_m`. Taking both from one column

@@ -71,6 +71,10 @@ A file is refused if a transect, or a source in a list of biases, has a no-break
 are otherwise compared exactly, so `T1`, `t1` and `T01` are three transects. Any other character that
 can't be seen, such as a zero-width space, makes another name too, with no warning.
 
+No cell or heading may hold a line break, even in a column that's ignored. Two ditto marks (`"`) in a
+column of notes can't be told from one note on two lines, and would swallow the rows between them. Such
+a file is refused, and the message names the line where the cell begins.
+
 A file needn't end with a line break, so one that was cut off inside its last number, at `14` of
 `140.5`, can't be detected. `revisions` shows how many rows were loaded.
 

@@ -119,7 +119,7 @@ test "a file whose own columns contradict the options records nothing" with scen
     ("transect,year,proxy_m\nT1,c. 1978,90\n", "year", "1978", 2),
     ("transect,year,proxy_m\nT1,99999999999999999999,90\n", "year", "1978", 2),
     ("transect,year,proxy_m, year\nT1,1978,90,1934\n", "year", "1978", 2),
-    ("\u{feff}year,transect,proxy_m\r\n\r\n,,\r\n,\"T\n1\",9\r\n1934,T2,9", "year", "1978", 6),
+    ("\u{feff}year,transect,proxy_m\r\n\r\n,,\r\n,\"T,1\",9\r\n1934,T2,9", "year", "1978", 5),
   )
   with_tool(() => {
     write_file("photo.csv", contents)
@@ -656,14 +656,16 @@ const old_log_in_hex: List<Text> = [
   "0a0a31333230303036333735203d3233310a",
 ]
 
-fn write_old_store() {
-  var log = codec.from_hex(old_log_in_hex.join("")) else panic("that's hex")
+fn write_store(log_in_hex: [Text], end: Str, count: Int) {
+  var log = codec.from_hex(log_in_hex.join("")) else panic("that's hex")
   log.grow_to(4096, 0)
   write_file("store/revisions.0", log)
   write_file("store/revisions.1", "\n{"-".repeat(62)}\n")
-  write_file("store/revisions.end", "\n538365994 231 4 1 15\n\n")
-  write_file("store/revisions.count", "3\n")
+  write_file("store/revisions.end", end)
+  write_file("store/revisions.count", "{count}\n")
 }
+
+fn write_old_store() { write_store(old_log_in_hex, "\n538365994 231 4 1 15\n\n", 3) }
 
 test "an old store answers as it did, though it holds what's now refused" with scenarios {
   with_tool(() => {
@@ -698,6 +700,22 @@ test "in an old store, a source that changed its line keeps the latest" with sce
     write_old_store()
     expect run_command(load_photo) == refusal(photo_keeps_its_line.replace("wet-dry", "vegetation"))
     expect output_of(load_dune) == "recorded revision 4\n"
+  })
+}
+
+// An earlier version loaded a position and a bias for a transect whose name is on two lines.
+const two_line_log_in_hex: List<Text> = [
+  "0a323138343231333439362031200a0a3231353436303736363920313520c13e6f85fc01df301732a3d663e341",
+  "6c41614173624354fb4a311ad0fbbb0119d0070a0a3239383339303632313420363520c1839a62821732b33c41",
+  "734354fb4a3119e02e0a0a31363435313733303036203d3130300a",
+]
+
+test "an old store answers as it did, though a name in it has a line break" with scenarios {
+  with_tool(() => {
+    write_store(two_line_log_in_hex, "\n2933565335 100 3 1 15\n", 2)
+    expect output_of("store positions")
+      == "{header}\n2,\"T\n1\",corrected,2000,a,s,l,130.000,12.000,142.000\n"
+    expect output_of(load_chart) == "recorded revision 3\n"
   })
 }
 

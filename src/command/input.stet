@@ -4,6 +4,15 @@ import model/records { BiasKey, BiasMeters, Biases, Name, ProxyMeters, Year }
 
 internal data Invalid { message: Text }
 
+// A cell that begins on this line of the file doesn't end on it.
+data LineBreak { line: Size }
+
+LineBreak is Shown {
+  fn text(self) -> Text {
+    "a cell can't hold a line break or a lone quote, such as a ditto mark, on line {@line}"
+  }
+}
+
 // What's trimmed from each cell and heading.
 const padding = ascii_set(" \t")
 const trimmed = csv.RecordOptions { trim_cells: true }
@@ -64,6 +73,7 @@ internal fn positions(
   listed = position_rows(text, headings) catch e {
     fail Invalid {
       message: match e {
+        LineBreak(problem) => "{problem}"
         csv.ParseError(problem) => "{problem}"
         csv.RecordError(problem) =>
           "{csv.RecordError { ..problem, column: headings.name_in_file(problem.column) }}"
@@ -92,13 +102,13 @@ internal fn biases(text: Str) -> Biases {
 
   // Every row is kept, and nothing else is.
   claim if succeeds {
-    any rows<BiasRow>(_) returned read {
+    any bias_rows(_) returned read {
       result.size == read.size and every row in read { result.get(row.key()) == row.bias() }
     }
   }
 
   var by_key: Biases = Map()
-  listed = rows<BiasRow>(text)
+  listed = bias_rows(text) catch e { fail Invalid { message: "{e}" } }
   for done, row in listed {
     invariant by_key.size == done
     invariant every kept in listed[..done] { by_key.get(kept.key()) == kept.bias() }
@@ -131,29 +141,62 @@ fn BiasRow.key(self) -> BiasKey {
   BiasKey { source: @source, transect: @transect }
 }
 
-fn rows<T: csv.Csv + Owned>(text: Str) -> List<T> {
-  csv.decode<T>(text, ',', trimmed) catch e { fail Invalid { message: "{e}" } }
+fn position_rows(text: Str, headings: Headings) -> List<PositionRow> {
+  claim if succeeds { result.size == lines_below_header(text) }
+
+  rows<PositionRow>(text, name => headings.name_in_row(name))
 }
 
-fn position_rows(text: Str, headings: Headings) -> List<PositionRow> {
-  claim if succeeds { result.size == filled_row_count(text) }
+fn bias_rows(text: Str) -> List<BiasRow> {
+  claim if succeeds { result.size == lines_below_header(text) }
 
-  var reader = csv.named_reader(text, ',')
-  proof csv.table_splits_at_first_record(reader.names, csv.without_bom(text, true), ',')
-  check_header(reader.names.filter_map(name => headings.name_in_row(name)), reader.line)
-  reader.rename_columns(name => headings.name_in_row(name) else "")
+  rows<BiasRow>(text, name => name)
+}
 
-  var listed = List<PositionRow>()
-  while reader.next() {
-    invariant reader.separator_byte() == ',' and not reader.is_exact()
-    invariant listed.size + count_filled(csv.table_of(reader.remaining(), ','))
-      == filled_row_count(text)
+// Decodes each line as one row. `rename` gives a column's field, or none to leave the column out.
+fn rows<T: csv.Csv + Owned>(text: Str, rename: fn(Str) -> Text?) -> List<T> {
+  claim if succeeds { result.size == lines_below_header(text) }
 
-    if reader.row.all(cell => cell.is_empty()) { continue }
-    listed.push(reader.decode<PositionRow>(trimmed))
+  var reader = line_reader(), listed = List<T>(), has_header = false
+  for index, line in text.lines() {
+    if line.is_empty() { continue }
+    read_line(edit reader, line, index + 1)
+    if not has_header {
+      check_header<T>(reader.names.filter_map(name => rename(name)), index + 1)
+      renamed = as_line(reader.names.map(name => rename(name) else ""))
+      reader = line_reader()
+      read_line(edit reader, renamed, index + 1)
+      has_header = true
+    } else if not reader.row.all(cell => cell.is_empty()) {
+      listed.push(reader.decode<T>(trimmed) catch e {
+        fail csv.RecordError { ..e, line: index + 1 }
+      })
+    }
   }
 
+  if not has_header { check_header<T>([], 1) }
   listed
+}
+
+fn line_reader() -> csv.LineReader {
+  var reader = csv.named_line_reader(',')
+  reader.max_row_bytes = 1 << 56
+
+  // It would drop a byte-order mark from its first line, but only the file's start may have one.
+  _ = reader.add_line("")
+  reader
+}
+
+// Two ditto marks (") can't be told from the quotes around a note, so no cell may leave its line.
+fn read_line(edit reader: csv.LineReader, line: Str, number: Size) {
+  if reader.add_line(line) is :invalid(kind) { fail csv.ParseError { line: number, kind } }
+  if reader.is_mid_row() or line.has('\r') { fail LineBreak { line: number } }
+}
+
+fn as_line(cells: [Text]) -> Text {
+  var line = ""
+  csv.add_exact_row(edit line, cells, ',', line_ending: :lf)
+  line
 }
 
 // Returns the name that a column is decoded under, or none if another column stands in for it.
@@ -191,10 +234,8 @@ fn Headings.name_in_file(self, name: Str) -> Text {
 }
 
 // A reader only misses a column when it decodes a row, and the file may have none.
-fn check_header(names: [Text], line: Int) {
-  var header = ""
-  csv.add_exact_row(edit header, names, ',')
-  _ = csv.decode<PositionRow>(header, ',', trimmed) catch csv.RecordError(e) {
+fn check_header<T: csv.Csv + Owned>(names: [Text], line: Int) {
+  _ = csv.decode<T>(as_line(names), ',', trimmed) catch csv.RecordError(e) {
     fail csv.RecordError { ..e, line }
   }
 }
@@ -262,16 +303,6 @@ spec fn lines_below_header(text: Str) -> Int {
 // An empty cell may be written in quotes.
 spec fn is_only_commas(line: [u8]) -> Bool {
   every cell in line.parts(',') { cell == "" or cell == "\"\"" }
-}
-
-// How many rows below this CSV's header aren't empty.
-spec fn filled_row_count(text: [u8]) -> Int {
-  rows = csv.table_of(csv.without_bom(text, true), ',')
-  if rows.size == 0 { 0 } else { count_filled(rows[1..]) }
-}
-
-spec fn count_filled(rows: [List<List<u8>>]) -> Int {
-  rows.count(cells => any cell in cells { cell != "" })
 }
 
 // No row of this CSV says that it has another source, line or year.

@@ -80,6 +80,7 @@ test "a load reads just the chosen columns, or names the one that's missing or b
   columns = Set.of(drawn).keys()      // No file may repeat a heading.
   header = columns.map(column => column.in_file).join(",")
   var text = "{header}\n", expected = List<(Text, Int)>(), faults = List<Text>()
+  if columns.has(:two_lines) { faults.push("a cell can't hold a line break") }
   for chosen in [transect, distance] {
     if not columns.has(chosen) {
       faults.push("{chosen.shown()}: there's no column with this name")
