@@ -185,6 +185,37 @@ test "a store from before there were counts is read, and its next command gives 
   expect Fs.files[count_path] == "3\n".bytes
 }
 
+fn load_on(line: Name) -> Change {
+  :vintage(Vintage {
+    name: line,
+    source: "photo",
+    line,
+    year: 1978,
+    positions: Map.of_pairs([("1", 5)]),
+  })
+}
+
+// Cuts the log just where this change begins.
+fn lose_from(change: Change) {
+  encoded = bytes.encode(change)
+  for name in log_files {
+    edit log = Fs.files["store/{name}"]
+    if log.find_bytes(encoded) is some(at) { log.truncate(at) }
+  }
+}
+
+test "a refused load doesn't let a copy of a store from before there were counts pass for whole" {
+  changes = [load_on("wet-dry"), bias_of(5), bias_of(6)]
+  for change in changes { _ = record("store", change) }
+  harm(count_path, :removed)
+  expect record("store", load_on("dune")) fails Problem.biased_line(_, _)
+
+  harm("store/revisions.end", :removed)
+  lose_from(bias_of(6))
+  expect read("store") fails Problem.damaged(_)
+  expect record("store", bias_of(7)) fails Problem.damaged(_)
+}
+
 test "a store with no count is damaged if its log was emptied" {
   _ = three_revisions()
   _ = Fs.files.swap_remove(count_path)
