@@ -216,6 +216,66 @@ test "a refused load doesn't let a copy of a store from before there were counts
   expect record("store", bias_of(7)) fails Problem.damaged(_)
 }
 
+type Interruption = kill | power_cut | disk_error
+
+// Interrupts the command after that many changes to the disk. Returns whether it got that far.
+fn record_until(interruption: Interruption, changes: Size, change: Change) -> Bool {
+  before = Fs.changes_tried
+  match interruption {
+    :kill => Fs.snapshot_at = changes
+    :power_cut => Fs.power_loss_after = changes
+    :disk_error => Fs.failing_changes = [changes]
+  }
+
+  _ = record("store", change) catch _ {}
+  was_reached = Fs.changes_tried - before > changes
+  (Fs.snapshot_at, Fs.power_loss_after, Fs.failing_changes) = (-1, -1, [])
+  match interruption {
+    :kill => if was_reached { Fs.files = Fs.at_snapshot().files }
+    :power_cut => Disk.restart(changes)
+    :disk_error => {}
+  }
+
+  was_reached
+}
+
+// Returns the ways of copying the two notes for which a copy that lacks this change is refused.
+fn copies_that_show_loss_of(change: Change) -> List<Text> {
+  whole = copy Fs.files
+  var refused = List<Text>()
+  for count in [none, some(Harm.removed), some(Harm.emptied)] {
+    for end in [none, some(Harm.removed), some(Harm.emptied)] {
+      lose_from(change)
+      if count is some(kind) { harm(count_path, kind) }
+      if end is some(kind) { harm("store/revisions.end", kind) }
+      _ = read("store") catch problem {
+        if problem is :damaged(_) {
+          refused.push("count {count?.name else "whole"}, end {end?.name else "whole"}")
+        }
+      }
+
+      Fs.files = whole
+    }
+  }
+
+  refused
+}
+
+test "no command makes a lost revision harder to detect, however it ends" {
+  _ = record("store", load_on("wet-dry"))
+  last = used_store(each(false, true)).last() else panic("it has revisions")
+  if each(false, true) { harm(count_path, :removed) }
+  before = copies_that_show_loss_of(last)
+
+  change = each(load_on("dune"), last, bias_of(99))
+  changes = each(0..=40)
+  was_interrupted = record_until(each(Interruption.all), changes, change)
+  if changes == 40 { expect not was_interrupted }  // So no moment was left out.
+
+  after = copies_that_show_loss_of(last)
+  expect before.filter(way => not after.has(way)) == []
+}
+
 test "a store with no count is damaged if its log was emptied" {
   _ = three_revisions()
   _ = Fs.files.swap_remove(count_path)
