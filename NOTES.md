@@ -1,7 +1,10 @@
 # Notes
 
 ## Open questions about the spec
-None.
+- Should a store be refused if its revisions.count says 0, it has no revisions.end, and its log has
+  revisions? An earlier version could write that 0 over acknowledged revisions, so this may be an unfinished
+  copy that was made then. But a store whose first loads were all killed looks the same, and rule 8 says that
+  it answers as it did. So it's read as it stands.
 
 ## Rules that must always hold
 1. A position is corrected at most once. A revised bias takes the old one's place, and never adds
@@ -89,4 +92,6 @@ None.
   written to. That includes a copy that didn't finish. The file revisions.count says how many were
   acknowledged, and if it's gone, only the log's own note of its length can show a loss. Damage to a
   revision that was never acknowledged looks like a torn write, and it's dropped.
+- In a store that has revisions.end, and no count or a count of 0, every revision is taken as acknowledged.
+  A command that records saves that count before it changes the log, even if it's then refused.
 - The store's files can be read only by the user who created them.

@@ -77,9 +77,7 @@ pub fn read(folder: Path) -> History {
   // A writer that was killed may have left a record that isn't on disk yet. If a query saw it and
   // then the power failed, its revision number would go to some other change.
   if history.latest() > acknowledged {
-    for name in log_files {
-      io.sync("{folder}/{name}") catch e { fail Problem.unavailable("{e}") }
-    }
+    sync_log(folder) catch e { fail Problem.unavailable("{e}") }
   }
 
   history
@@ -95,9 +93,23 @@ pub fn record(folder: Path, take change: Change) -> Receipt {
   claim before wal.write(_) { wal.last_seq never called }
 
   // The count never runs ahead of the disk or behind a receipt.
-  claim before save_count(_, _) { last wal.wait_synced returned true }
+  claim before save_count(_, count) {
+    last wal.wait_synced returned true
+      or count == 0
+      or (sync_log returned _ and last count_records returned found and count == found)
+  }
+
   claim if succeeds {
     last save_count(_, count) returned _ and count == result.revision
+  }
+
+  // Before a log that has been in use is opened, it has a count above 0, or is counted in full.
+  claim before wal.open(_, _, _) {
+    (last acknowledged_in returned acknowledged and acknowledged > 0)
+      or last was_ever_closed returned false
+      or (last count_records returned found
+        and last save_count(_, count) returned _
+        and count == found)
   }
 
   // A revision is one record, which holds the change that was asked for.
@@ -122,8 +134,9 @@ pub fn record(folder: Path, take change: Change) -> Receipt {
   acknowledged = acknowledged_in(folder)
 
   // Opening the log cuts off what it can't read, so a damaged one has to be refused before that.
-  check_none_lost(count_records(folder), acknowledged)
-  create_count(folder) catch e { fail Problem.unavailable("{e}") }
+  found = count_records(folder)
+  check_none_lost(found, acknowledged)
+  start_count(folder, acknowledged, found) catch e { fail Problem.unavailable("{e}") }
   var history = History.empty()
   var log = wal.open(folder, log_name, record => replay(edit history, record)) catch e {
     fail problem_with_log(e)
@@ -145,6 +158,11 @@ pub fn record(folder: Path, take change: Change) -> Receipt {
 }
 
 fn append(edit history: History, take change: Change) -> Receipt {
+  claim if succeeds { wal.write.calls.size == Int(result.is_new) }
+  claim if succeeds {
+    result.revision == old history.changes.size + Int(result.is_new)
+  }
+
   // A change is new unless it's in force already, and either way it's in force afterwards.
   claim if succeeds {
     result.is_new == not is_in_force(change, old history.changes)
@@ -205,7 +223,7 @@ fn create_and_lock(folder: Path) -> io.Lock {
 // Returns how many revisions the log has to have, as far as the folder shows.
 fn acknowledged_in(folder: Path) -> Size {
   {
-    has_end = io.exists("{folder}/{log_name}.end")
+    has_end = was_ever_closed(folder)
     if has_end { check_used_log(folder) }
     if io.exists("{folder}/{count_name}") { return read_count(folder) }
 
@@ -241,12 +259,39 @@ fn parse_count(line: [u8]) -> Size? {
   Size.of(try digits.parse_digits(10))
 }
 
-// It's private like the log, and later saves keep whatever mode its owner gives it.
-fn create_count(folder: Path) {
-  if not io.exists("{folder}/{count_name}") { io.save_private("{folder}/{count_name}", "0\n") }
+// An earlier version may have acknowledged all that's in the log, and left no count or a count
+// of 0.
+fn start_count(folder: Path, acknowledged: Size, found: Size) {
+  claim before save_count(_, count) { count == 0 or (count == found and sync_log returned _) }
+  claim if succeeds and acknowledged == 0 {
+    last was_ever_closed returned false or (last save_count(_, count) returned _ and count == found)
+  }
+
+  if acknowledged > 0 { return }
+  if was_ever_closed(folder) {
+    sync_log(folder)
+    save_count(folder, found)
+  } else {
+    // It's a new store, and a record of a first load that was killed may never reach the disk.
+    save_count(folder, 0)
+  }
 }
 
-fn save_count(folder: Path, count: Size) { io.save("{folder}/{count_name}", "{count}\n") }
+fn was_ever_closed(folder: Path) -> Bool { io.exists("{folder}/{log_name}.end") }
+
+// It's private like the log, and later saves keep whatever mode its owner gives it.
+fn save_count(folder: Path, count: Size) {
+  path: Path = "{folder}/{count_name}"
+  if io.exists(path) { io.save(path, "{count}\n") } else { io.save_private(path, "{count}\n") }
+}
+
+fn sync_log(folder: Path) {
+  claim if succeeds {
+    io.sync.calls.size == log_files.size and io.sync never failed _
+  }
+
+  for name in log_files { io.sync("{folder}/{name}") }
+}
 
 fn count_records(folder: Path) -> Size {
   var count: Size = 0

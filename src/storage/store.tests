@@ -216,6 +216,32 @@ test "a refused load doesn't let a copy of a store from before there were counts
   expect record("store", bias_of(7)) fails Problem.damaged(_)
 }
 
+test "even a refused command mends a count that an earlier version left at 0" {
+  for change in [load_on("wet-dry"), bias_of(5), bias_of(6)] { _ = record("store", change) }
+  Fs.files[count_path] = copy "0\n".bytes
+  expect record("store", load_on("dune")) fails Problem.biased_line(_, _)
+  expect Fs.files[count_path] == "3\n".bytes
+}
+
+test "a revision that was never acknowledged is on disk before it's counted" {
+  changes = three_revisions()
+  kill_while_recording(bias_of(8))
+  harm(count_path, :removed)
+  _ = record_until(:power_cut, each(0..=40), bias_of(9))
+  expect read("store").changes[..3] == changes[..]
+}
+
+// What a failed sync left in the file still reads back, though no later sync will save it.
+test "a first revision that the disk refused isn't counted by the next command" {
+  io.make_folders("store")
+  save_count("store", 0)
+  kill_while_recording(bias_of(5))
+  Fs.failing_syncs = 1
+  expect read("store") fails Problem.unavailable(_)
+  _ = record_until(:power_cut, each(0..=40), bias_of(6))
+  _ = record("store", bias_of(7))
+}
+
 type Interruption = kill | power_cut | disk_error
 
 // Interrupts the command after that many changes to the disk. Returns whether it got that far.
@@ -264,6 +290,7 @@ fn copies_that_show_loss_of(change: Change) -> List<Text> {
 test "no command makes a lost revision harder to detect, however it ends" {
   _ = record("store", load_on("wet-dry"))
   last = used_store(each(false, true)).last() else panic("it has revisions")
+  if each(false, true) { kill_while_recording(bias_of(98)) }
   if each(false, true) { harm(count_path, :removed) }
   before = copies_that_show_loss_of(last)
 
