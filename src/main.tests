@@ -107,6 +107,31 @@ test "a file with a line break in a cell or a heading records nothing" with scen
   })
 }
 
+test "a row of only commas is skipped, wherever it is and however many it has" with scenarios {
+  contents = each(
+    ",\ntransect,proxy_m\nT1,1\n",
+    "transect,proxy_m\nT1,1\n,,,\n",
+    "\u{feff},,\r\n\r\ntransect,proxy_m,year\r\n,\r\nT1,1,1978\r\n\"\",\"\"",
+  )
+  with_tool(() => {
+    write_file("photo.csv", contents)
+    write_file("first.csv", ",,,\nsource,transect,bias_m\n,\nphoto,T1,2\n,,,,,\n")
+    expect output_of(load_photo) == "recorded revision 1\n"
+    expect output_of("store revise-biases first.csv") == "recorded revision 2\n"
+    expect output_of("store positions")
+      == "{header}\n2,T1,corrected,1978,air-1978,photo,wet-dry,1.000,2.000,3.000\n"
+  })
+}
+
+test "a file that has only skipped rows is refused" with scenarios {
+  (command, column) = each((load_photo, "transect"), ("store revise-biases photo.csv", "source"))
+  with_tool(() => {
+    write_file("photo.csv", "\n,,\n,\n")
+    expect run_command(command)
+      == refusal("photo.csv: {column}: there's no column with this name, on line 1")
+  })
+}
+
 test "a file whose own columns contradict the options records nothing" with scenarios {
   (contents, column, option, line) = each(
     ("transect,source,year,proxy_m\nT1,chart,1934,130\n", "source", "photo", 2),
