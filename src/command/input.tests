@@ -162,3 +162,39 @@ test "each line gives one row, or the first cell that runs past its line is name
 
   expect read == expected and broken is none
 }
+
+// Each is a file's lines, and most of them are refused on some line.
+const sample_files: List<List<Text>> = [
+  ["source,transect,proxy_m,bias_m", "chart,T1,1,1", "chart,T2,2,2"],
+  ["source,transect,proxy_m,bias_m"],
+  ["source,transect", "chart,T1"],
+  ["source,transect,proxy_m,bias_m,source"],
+  ["source,transect,proxy_m,bias_m", "chart,T1,1,1", "chart,T2,x,x"],
+  ["source,transect,proxy_m,bias_m", "chart,T1,1", "chart,T2,2,2"],
+  ["source,transect,proxy_m,bias_m", "chart,T1,1,1", " ,,,"],
+  ["source,transect,proxy_m,bias_m,note", "chart,T1,1,1,\"", "chart,T2,2,2,\""],
+  ["source,transect,proxy_m,bias_m,year", "chart,T1,1,1,1934", "chart,T2,2,2,1978"],
+]
+
+fn outcome_of(lines: [Text], ending: Str, is_biases: Bool) -> Text {
+  "{read_either(lines.join(ending), is_biases)}" catch e { e.message }
+}
+
+type Commas = Int where 0 <= it <= 6
+type Gap = List<Commas> where it.size <= 2
+
+test "rows of only commas change nothing but the numbers of the lines below" (gaps: [Gap; 4]) {
+  plain = sample_files[each(0..sample_files.size)]
+  (ending, is_biases) = (each("\n", "\r\n"), each(false, true))
+  var expected = outcome_of(plain, ending, is_biases), lines = List<Text>()
+  original = copy expected
+  for at, gap in gaps {
+    for commas in gap { lines.push(",".repeat(commas)) }
+    lines.push(plain.get(at) else continue)
+    if original.strip_suffix("on line {at + 1}") is some(words) {
+      expected = "{words}on line {lines.size}"
+    }
+  }
+
+  expect outcome_of(lines, ending, is_biases) == expected
+}
