@@ -26,7 +26,7 @@
 11. Every figure of a rate is exact until its one rounding, for any distances and years that a store
     can hold.
 12. A load that succeeds records just the transects and distances in the chosen columns, one pair for
-    each row that isn't empty.
+    each row that isn't skipped.
 13. When a file is recorded, each line below its header that isn't skipped gives exactly one position
     or bias.
 14. No bias is recorded whose own row contradicts its source's line.
@@ -43,8 +43,10 @@
 - A load or a list of biases that would change nothing records no revision, and prints
   `unchanged at revision N`.
 - One bad row refuses a whole file. That includes a blank transect, distance or bias's source, and a
-  second row for the same transect, or for the same source and transect in a list of biases. A row
-  that's empty, or has only commas, is skipped.
+  second row for the same transect, or for the same source and transect in a list of biases.
+- A row that's empty, or has only commas, is skipped, wherever it is and however many it has. An empty
+  cell may be written `""`. The header is the first row that isn't skipped, and a file with none is
+  refused. Line numbers in messages count skipped rows.
 - A CR inside a quoted cell is a line break too. A quote that isn't closed on its own line gets the same
   message, whatever follows it.
 - Cells and headings are trimmed of spaces and tabs.

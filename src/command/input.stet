@@ -158,24 +158,35 @@ fn rows<T: csv.Csv + Owned>(text: Str, rename: fn(Str) -> Text?) -> List<T> {
   claim if succeeds { result.size == lines_below_header(text) }
 
   var reader = line_reader(), listed = List<T>(), has_header = false
-  for index, line in text.lines() {
-    if line.is_empty() { continue }
-    read_line(edit reader, line, index + 1)
-    if not has_header {
-      check_header<T>(reader.names.filter_map(name => rename(name)), index + 1)
+  lines = text.lines()
+  for index, line in lines {
+    invariant listed.size + Int(has_header) == count_filled(lines[..index])
+    invariant has_header or listed.is_empty()
+
+    if is_blank_row(line) { continue }
+    number = index + 1
+    read_line(edit reader, line, number)
+    if has_header {
+      listed.push(reader.decode<T>(trimmed) catch e { fail csv.RecordError { ..e, line: number } })
+    } else {
+      // A reader's columns can't be renamed, so a new one is given the new header.
+      check_header<T>(reader.names.filter_map(name => rename(name)), number)
       renamed = as_line(reader.names.map(name => rename(name) else ""))
       reader = line_reader()
-      read_line(edit reader, renamed, index + 1)
+      read_line(edit reader, renamed, number)
       has_header = true
-    } else if not reader.row.all(cell => cell.is_empty()) {
-      listed.push(reader.decode<T>(trimmed) catch e {
-        fail csv.RecordError { ..e, line: index + 1 }
-      })
     }
   }
 
   if not has_header { check_header<T>([], 1) }
   listed
+}
+
+// A spreadsheet saves a blank row as commas, and some programs put quotes around each empty cell.
+fn is_blank_row(line: Str) -> Bool {
+  claim result == is_only_commas(line)
+
+  line.bytes.split(',').all(cell => cell.is_empty() or cell == "\"\"")
 }
 
 fn line_reader() -> csv.LineReader {
@@ -245,15 +256,13 @@ fn check_header<T: csv.Csv + Owned>(names: [Text], line: Int) {
 fn check_own_columns(text: Str, source: Str, line: Str, year: Year) {
   claim if succeeds { is_all_from(text, source, line, year) }
 
-  var reader = csv.named_reader(text, ',')
-  spec body = csv.without_bom(text, true)
-  spec all_rows = csv.table_of(body, ',')
-  proof csv.table_splits_at_first_record(reader.names, body, ',')
+  var reader = csv.reader(text, ',')
+  names = read_header(edit reader)
+  spec all_rows = table_in(text)
 
-  if not reader.names.any(name => name.trim_chars(padding) is "source" | "line" | "year") { return }
+  if not names.any(name => name.trim_chars(padding) is "source" | "line" | "year") { return }
   while reader.next() {
     invariant reader.separator_byte() == ',' and not reader.is_exact()
-    invariant if all_rows.size > 0 { all_rows[0] == as_bytes(reader.names) }
 
     // If any row contradicts the options, one that's still to be read does.
     invariant is_all_from(text, source, line, year)
@@ -261,18 +270,38 @@ fn check_own_columns(text: Str, source: Str, line: Str, year: Year) {
         all_rows.size > 0 and not is_row_from(all_rows[0], row, source, line, year)
       }
 
-    check_own_cells(reader, source, line, year)
+    check_own_cells(names, reader, source, line, year)
   }
 }
 
-fn check_own_cells(reader: csv.Reader, source: Str, line: Str, year: Year) {
+// Returns the first row that isn't blank, and leaves the reader at the row after it.
+fn read_header(edit reader: csv.Reader) -> List<Text> {
+  proved require reader.separator_byte() == ',' and not reader.is_exact()
+  claim reader.separator_byte() == ',' and not reader.is_exact()
   claim if succeeds {
-    is_row_from(as_bytes(reader.names), as_bytes(reader.row), source, line, year)
+    table = from_header(csv.table_of((old reader).remaining(), ','))
+    table.size == 0 or table == [as_bytes(result)] + csv.table_of(reader.remaining(), ',')
   }
 
-  for column, name in reader.names {
+  spec table = from_header(csv.table_of(reader.remaining(), ','))
+  while reader.next() {
+    invariant reader.separator_byte() == ',' and not reader.is_exact()
+    invariant table == from_header(csv.table_of(reader.remaining(), ','))
+
+    if reader.row.any(cell => not cell.is_empty()) { return reader.row }
+  }
+
+  []
+}
+
+fn check_own_cells(names: [Text], reader: csv.Reader, source: Str, line: Str, year: Year) {
+  claim if succeeds {
+    is_row_from(as_bytes(names), as_bytes(reader.row), source, line, year)
+  }
+
+  for column, name in names {
     heading = name.trim_chars(padding)
-    cell = reader.row[column].trim_chars(padding)
+    cell = (reader.row.get(column) else break).trim_chars(padding)  // A blank row may be short.
     if cell.is_empty() { continue }
     option: Text = match heading {
       "source" if cell != source => source
@@ -296,18 +325,27 @@ proof fn unpadded_heads_itself(name: [u8]) {
 
 // How many of the file's lines, other than its header, aren't blank rows. These are the lines that
 // an analyst sees, whatever CSV makes of the quotes in them.
-spec fn lines_below_header(text: Str) -> Int {
-  max(text.lines().count(line => not is_only_commas(line)) - 1, 0)
-}
+spec fn lines_below_header(text: Str) -> Int { max(count_filled(text.lines()) - 1, 0) }
+
+spec fn count_filled(lines: [Str]) -> Int { lines.count(line => not is_only_commas(line)) }
 
 // An empty cell may be written in quotes.
 spec fn is_only_commas(line: [u8]) -> Bool {
   every cell in line.parts(',') { cell == "" or cell == "\"\"" }
 }
 
+// This CSV's header, and all the rows below it.
+spec fn table_in(text: [u8]) -> List<List<List<u8>>> {
+  from_header(csv.table_of(csv.without_bom(text, true), ','))
+}
+
+spec fn from_header(rows: [List<List<u8>>]) -> List<List<List<u8>>> {
+  if rows.size > 0 and every cell in rows[0] { cell == "" } { from_header(rows[1..]) } else { rows }
+}
+
 // No row of this CSV says that it has another source, line or year.
 internal spec fn is_all_from(text: [u8], source: [u8], line: [u8], year: Year) -> Bool {
-  rows = csv.table_of(csv.without_bom(text, true), ',')
+  rows = table_in(text)
   every at in 1..rows.size { is_row_from(rows[0], rows[at], source, line, year) }
 }
 
