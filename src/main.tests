@@ -670,6 +670,64 @@ test "a source that has a bias, but has never had positions, takes any line" wit
   })
 }
 
+fn bias_for(line: Str) -> CommandResult {
+  refusal("source photo marks the wet-dry line, so it can't take a bias for the {line} line")
+}
+
+test "a list with a bias for another line is refused, even if it changes nothing" with scenarios {
+  revise = "store revise-biases in.csv"
+  with_tool(() => {
+    write_file(
+      "photo.csv",
+      ",,\n\n,\ntransect,Dist,note\nT1,130,\"cliff, 12\"\" post\"\n,\nT2,140.5,\n,,,,\nT3,90,\n",
+    )
+    expect output_of("{load_photo} --distance-column Dist") == "recorded revision 1\n"
+
+    write_file("photo.csv", ",,\ntransect,proxy_m,year\nT1,120,1978\n,\nT2,131,1934\n")
+    expect run_command(load_photo)
+      == refusal("photo.csv: year: doesn't match --year 1978, on line 5")
+
+    write_file(
+      "in.csv",
+      "source,transect,line,bias_m\nphoto,T3,wet-dry,7\nphoto,T1,vegetation,40\n",
+    )
+    expect run_command(revise) == bias_for("vegetation")
+
+    write_file(
+      "in.csv",
+      ",,,\nsource,transect,line,bias_m\nphoto,T1, wet-dry ,3\n,\nphoto,T2,,-1.25\nchart,T1,high-water,12\n,,,,,\n",
+    )
+    expect output_of(revise) == "recorded revision 2\n"
+
+    write_file("in.csv", ",\nsource,transect,line,bias_m\nphoto,T1,vegetation,3\n")
+    expect run_command(revise) == bias_for("vegetation")
+    expect output_of("store positions") == """
+      {header}
+      2,T1,corrected,1978,air-1978,photo,wet-dry,130.000,3.000,133.000
+      2,T2,corrected,1978,air-1978,photo,wet-dry,140.500,-1.250,139.250
+      2,T3,uncorrected,1978,air-1978,photo,wet-dry,90.000,,
+
+      """
+  })
+}
+
+test "every column of a list that's headed line is checked, and no other" with scenarios {
+  (headings, cells, refused): (Str, Str, Str?) = each(
+    (" line\t,note", "Wet-dry,", "Wet-dry"),
+    ("line, line", "wet-dry,dune", "dune"),
+    ("line, line", " \t,wet-dry", none),
+    ("Line,year", "dune,1934", none),
+  )
+  with_tool(() => {
+    _ = output_of(load_photo)
+    write_file("in.csv", "{headings}, source ,transect,bias_m\n{cells}, photo ,1,3\n")
+    expect run_command("store revise-biases in.csv") == match refused {
+      some(line) => bias_for(line)
+      none => CommandResult { stdout: "recorded revision 2\n" }
+    }
+  })
+}
+
 // An earlier version of the program wrote this log. It gave photo biases, two of them under names
 // with a no-break space, and then moved it from the wet-dry line to the vegetation line.
 const old_log_in_hex: List<Text> = [
