@@ -3,7 +3,7 @@ import codec
 import server/scenarios {
   CommandResult, check_all_or_nothing, check_concurrent, run_command, write_file,
 }
-import ./plain_store { PlainStore, Request, Study, Three, meters, sources, transects }
+import ./plain_store { Cells, PlainStore, Request, Study, Three, meters, sources, transects }
 
 fn with_tool(scene: fn()) {
   files: [(Str, [u8]); 4] = [
@@ -992,6 +992,18 @@ test "a copy that stopped partway through the log isn't taken for a store" with 
 type Step = send(Request) | repeat(steps_back: Three)
 type Steps = List<Step> where 1 <= it.size <= 12
 
+fn bias_rows(biases: [Cells; 3], extra: fn(Int) -> Text) -> List<Text> {
+  var rows = List<Text>()
+  for source, cells in biases {
+    for transect, cell in cells {
+      bias = cell else continue
+      rows.push("{sources[source]},{transects[transect]},{meters(bias)}{extra(transect)}\n")
+    }
+  }
+
+  rows
+}
+
 fn send(request: Request, is_reversed: Bool) -> CommandResult {
   var rows = List<Text>()
   (command, columns): (Text, Str) = match request {
@@ -1004,14 +1016,12 @@ fn send(request: Request, is_reversed: Bool) -> CommandResult {
       ("load v{load.name} in.csv {survey}", "transect,proxy_m")
     }
     :revise(biases) => {
-      for source, cells in biases {
-        for transect, cell in cells {
-          bias = cell else continue
-          rows.push("{sources[source]},{transects[transect]},{meters(bias)}\n")
-        }
-      }
-
+      rows = bias_rows(biases, _ => "")
       ("revise-biases in.csv", "source,transect,bias_m")
+    }
+    :revise_on(biases, lines) => {
+      rows = bias_rows(biases, transect => ",{lines[transect]?.name else ""}")
+      ("revise-biases in.csv", "source,transect,bias_m,line")
     }
   }
 
@@ -1032,8 +1042,10 @@ fn take_steps(steps: [Step]) -> PlainStore {
     ran = send(request, step is :repeat(_))
     match model.submit(request) {
       :receipt(receipt) => expect ran.exit_code == 0 and ran.stdout == receipt
-      :refusal(words) =>
-        expect ran.exit_code == 1 and ran.stdout == "" and ran.stderr.contains(words)
+      :refusal(reasons) => {
+        expect ran.exit_code == 1 and ran.stdout == ""
+        expect reasons.any(words => ran.stderr.contains(words))
+      }
     }
 
     sent.push(request)

@@ -7,7 +7,11 @@ pub type Cells = [i8?; 3]  // Quarters of a meter, by transect.
 pub type Line = wet | dune
 
 pub data Load { name: Three, source: Three, line: Line, year: Three, cells: Cells }
-pub type Request = load(Load) | revise([Cells; 3])  // Biases are by source.
+
+pub type Request =
+  | load(Load)
+  | revise([Cells; 3])                        // Biases are by source.
+  | revise_on([Cells; 3], lines: [Line?; 3])  // The list has a line column, filled in by transect.
 
 // Both are in the order that they're listed in.
 pub const transects: List<Text> = ["T2", "T10", "t2"]
@@ -27,18 +31,32 @@ pub fn PlainStore.as_of(self, revision: Size) -> PlainStore {
   PlainStore { recorded: copy @recorded[..revision] }
 }
 
-// A refusal holds some words of its message.
-pub type Outcome = receipt(Text) | refusal(Text)
+// A refusal holds some words of the message for each row or rule that it may name.
+pub type Outcome = receipt(Text) | refusal(List<Text>)
 
 pub fn PlainStore.submit(edit self, request: Request) -> Outcome {
+  if request is :revise_on(biases, lines) {
+    var reasons = List<Text>()
+    for source, cells in biases {
+      marked = @line_of(source) else continue
+      for transect, cell in cells {
+        if cell is not none and lines[transect] is some(line) and line != marked {
+          reasons.push("source {sources[source]} marks the {marked.name} line, so")
+        }
+      }
+    }
+
+    return if reasons.is_empty() { @submit(:revise(biases)) } else { :refusal(reasons) }
+  }
+
   if request is :load(load) and count(load.cells) > 0 and @has_any_bias(load.source) {
     if @line_of(load.source) is some(line) and line != load.line {
-      return :refusal("source {sources[load.source]} has biases for the {line.name} line")
+      return :refusal(["source {sources[load.source]} has biases for the {line.name} line"])
     }
   }
 
   after = PlainStore { recorded: @recorded + [request] }
-  if after.has_source_with_two_lines() { return :refusal(" marks the ") }
+  if after.has_source_with_two_lines() { return :refusal([" marks the "]) }
   if after.vintages() == @vintages() and after.bias_rows() == @bias_rows() {
     return :receipt("unchanged at revision {@recorded.size}\n")
   }
@@ -52,7 +70,7 @@ pub fn PlainStore.revisions(self) -> Text {
   for index, request in @recorded {
     details = match request {
       :load(load) => "vintage,v{load.name},{sources[load.source]},{load.line.name},{load.year},{count(load.cells)}"
-      :revise(biases) => "biases,,,,,{biases.sum(cells => count(cells))}"
+      :revise(biases) | :revise_on(biases, _) => "biases,,,,,{biases.sum(cells => count(cells))}"
     }
 
     answer.add("{index + 1},{details}\n")
