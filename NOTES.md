@@ -59,6 +59,8 @@
   blank or match that option. A year is compared as a whole number, written as `--year` takes it, so
   `01978` matches 1978, and a cell that isn't one, such as `1978.0`, differs. The message names the
   column and the file's line. That holds even if the column is chosen for the transects or distances.
+- In a list of biases, every column whose trimmed heading is `line` is checked. The message names the first
+  source that's contradicted, the line that it marks, and the cell.
 - Other columns are ignored, including `vintage`, and a `transect` or `proxy_m` that wasn't chosen.
   `--distance-column datum_m` is refused in any file, since a copy of the output of `positions` with its
   other columns removed can't be told from another study's file. So loading that output never reads its

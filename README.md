@@ -67,6 +67,11 @@ A source with a bias keeps its line, so give another line a new source name. If 
 own `source`, `line` or `year` column, each cell there has to be blank or match that option. Headings
 are compared exactly, so a column headed `Year` is ignored.
 
+If a list of biases has a column headed `line`, each cell there has to be blank or be its source's line,
+which is that of the latest load that gave the source positions. Otherwise the whole list is refused, even
+if it would change nothing. A source that has never had positions takes any cell. The cell isn't recorded,
+so it doesn't keep a later load from giving that source another line.
+
 A file is refused if a transect, or a source in a list of biases, has a no-break space (U+00A0). Names
 are otherwise compared exactly, so `T1`, `t1` and `T01` are three transects. Any other character that
 can't be seen, such as a zero-width space, makes another name too, with no warning.

@@ -907,6 +907,16 @@ test "a bias and a change of line at once act as if one came first" with scenari
   })
 }
 
+test "a bias for a line and a move to another at once act as if one came first" with scenarios {
+  set_time_limit(120s)
+  with_tool(() => {
+    _ = output_of(load_photo)
+    write_file("first.csv", "source,transect,line,bias_m\nphoto,1,wet-dry,3\n")
+    other_line = load_photo.replace("wet-dry", "vegetation")
+    check_concurrent("store revise-biases first.csv", other_line, reads: reads)
+  })
+}
+
 test "rates that run while biases are revised see all of them or none" with scenarios {
   set_time_limit(120s)
   with_tool(() => {

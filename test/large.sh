@@ -27,6 +27,10 @@ awk 'BEGIN {
 "$PROGRAM" store load v11 vintage.csv --source s1 --line vegetation --year 2010 2>&1 |
   grep -q 'biases for the wet-dry line'
 
+# Nor is this list, which has another line only in its last row.
+sed '1s/$/,line/; 2,$s/$/,wet-dry/; $s/wet-dry/dune/' biases.csv > lines.csv
+"$PROGRAM" store revise-biases lines.csv 2>&1 | grep -q 'source s1 marks the wet-dry line'
+
 # The last vintage again, under other headings, beside usual columns that hold something else.
 awk 'BEGIN {
   print "proxy_m,Dist (m),transect,TransectID"

@@ -7,7 +7,7 @@ import system
 import correction/query
 import correction/rates { Scope }
 import model/history { History, is_state_after }
-import model/records { Change, Revision, Vintage, Year }
+import model/records { Change, Revision, StatedLine, Vintage, Year }
 import model/snapshot { Snapshot }
 import storage/store
 import ./input
@@ -79,11 +79,11 @@ pub type Failure =
 
 pub fn run(options: Options) {
   // Only a load or a list of biases records anything, and that's what it was given.
-  claim before store.record(_, change) { is_asked_for(change, options.command) }
+  claim before store.record(_, change, stated) { is_asked_for(change, stated, options.command) }
   claim store.record.calls.size <= 1
 
   // No name from a file is recorded with a no-break space, which would make it miss its bias.
-  claim before store.record(_, change) {
+  claim before store.record(_, change, _) {
     match change {
       :vintage(vintage) => every transect, _ in vintage.positions {
         not transect.contains("\u{a0}")
@@ -161,7 +161,10 @@ pub fn run(options: Options) {
       positions = read_csv(file, text => input.positions(text, headings, source, line, year))
       record(folder, :vintage(Vintage { name, source, line, year, positions }))
     }
-    :revise_biases(file) => record(folder, :biases(read_csv(file, input.biases)))
+    :revise_biases(file) => {
+      (biases, stated) = read_csv(file, text => (input.biases(text), input.stated_lines(text)))
+      record(folder, :biases(biases), stated)
+    }
     :positions(question) => {
       (revision, snapshot) = read_snapshot(folder, question.as_of)
       print(() => reports.positions(revision, query.positions(snapshot, question.year)))
@@ -183,7 +186,7 @@ pub fn run(options: Options) {
   }
 }
 
-spec fn is_asked_for(change: Change, command: Command) -> Bool {
+spec fn is_asked_for(change: Change, stated: Set<StatedLine>, command: Command) -> Bool {
   match (command, change) {
     (:load(name, _, survey), :vintage(vintage)) => vintage.name == name
       and vintage.source == survey.source
@@ -195,8 +198,8 @@ spec fn is_asked_for(change: Change, command: Command) -> Bool {
           and headings.distance == survey.distance_column
           and input.is_all_from(text, vintage.source, vintage.line, vintage.year)
       }
-    (:revise_biases(_), :biases(biases)) => any input.biases(_) returned listed {
-      identical(biases, listed)
+    (:revise_biases(_), :biases(biases)) => any input.biases(text) returned listed {
+      identical(biases, listed) and input.has_every_line_cell(stated, text)
     }
     else => false
   }
@@ -233,11 +236,11 @@ fn read_csv<T: Owned>(file: cli.File, parse: fn(Str) -> T fails input.Invalid) -
   parse(text) catch e { fail Failure.refused("{file.text()}: {e.message}") }
 }
 
-fn record(folder: Path, take change: Change) {
+fn record(folder: Path, take change: Change, stated: Set<StatedLine> = Set()) {
   // The store's own receipt is printed, and nothing is printed without one.
   claim before io.with_stdout(_) { store.record returned _ }
   claim if succeeds {
-    any store.record(_, _) returned receipt {
+    any store.record(_, _, _) returned receipt {
       io.printed()
         == if receipt.is_new {
           "recorded revision {receipt.revision}\n".bytes
@@ -247,7 +250,7 @@ fn record(folder: Path, take change: Change) {
     }
   }
 
-  receipt = store.record(folder, change) catch problem { fail explain(problem) }
+  receipt = store.record(folder, change, stated) catch problem { fail explain(problem) }
   outcome = if receipt.is_new { "recorded" } else { "unchanged at" }
   print(() => io.with_stdout(add => add("{outcome} revision {receipt.revision}\n")))
 }
@@ -281,6 +284,9 @@ fn explain(problem: store.Problem) -> Failure {
     )
     :biased_line(source, line) => :refused(
       "source {source} has biases for the {line} line; use a new source name for another line"
+    )
+    :misstated_line(stated, line) => :refused(
+      "source {stated.source} marks the {line} line, so it can't take a bias for the {stated.line} line"
     )
     :damaged(cause) => :trouble("the store is damaged: {cause}")
     :unavailable(cause) => :trouble("can't use the store: {cause}")

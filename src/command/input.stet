@@ -1,6 +1,6 @@
 // Reads the CSV files that an analyst loads. One bad row refuses the whole file.
 import csv
-import model/records { BiasKey, BiasMeters, Biases, Name, ProxyMeters, Year }
+import model/records { BiasKey, BiasMeters, Biases, Name, ProxyMeters, StatedLine, Year }
 
 internal data Invalid { message: Text }
 
@@ -121,6 +121,71 @@ internal fn biases(text: Str) -> Biases {
   }
 
   by_key
+}
+
+// Returns what a list of biases says in its line column, if it has one.
+internal fn stated_lines(text: Str) -> Set<StatedLine> {
+  claim if succeeds { has_every_line_cell(result, text) }
+
+  read_stated_lines(text) catch e { fail Invalid { message: "{e}" } }
+}
+
+fn read_stated_lines(text: Str) -> Set<StatedLine> {
+  claim if succeeds { has_every_line_cell(result, text) }
+
+  var reader = csv.reader(text, ','), stated = Set<StatedLine>()
+  names = read_header(edit reader)
+  if not names.any(name => name.trim_chars(padding) == "line") {
+    prove every at in 0..names.size { not is_headed(as_bytes(names)[at], "line") }
+    return stated
+  }
+
+  spec all_rows = csv.table_of(reader.remaining(), ',')
+  spec var done: List<List<List<u8>>> = []
+  while reader.next() {
+    invariant reader.separator_byte() == ',' and not reader.is_exact()
+    invariant all_rows == done + csv.table_of(reader.remaining(), ',')
+    invariant every row in done { has_line_cells(stated, as_bytes(names), row) }
+
+    add_line_cells(edit stated, names, reader.row)
+    spec done = done + [as_bytes(reader.row)]
+  }
+
+  stated
+}
+
+fn add_line_cells(edit stated: Set<StatedLine>, names: [Text], row: [Text]) {
+  claim every one in old stated { stated.has(one) }
+  claim has_line_cells(stated, as_bytes(names), as_bytes(row))
+
+  spec (headings, cells) = (as_bytes(names), as_bytes(row))
+  for source_at in 0..names.size {
+    invariant every one in old stated { stated.has(one) }
+    invariant every done in 0..source_at {
+      every at in 0..names.size { has_pair(stated, headings, cells, done, at) }
+    }
+
+    source = name_under("source", names, row, source_at) else continue
+    spec before = stated
+    for line_at in 0..names.size {
+      invariant every one in before { stated.has(one) }
+      invariant every at in 0..line_at { has_pair(stated, headings, cells, source_at, at) }
+
+      line = name_under("line", names, row, line_at) else continue
+      stated.add(StatedLine { source, line })
+    }
+  }
+}
+
+// Returns none if the column has another heading, or if its cell is blank.
+fn name_under(heading: Str, names: [Text], row: [Text], column: Size) -> Name? {
+  claim match result {
+    some(name) => name == cell_under(heading, as_bytes(names), as_bytes(row), column)
+    none => cell_under(heading, as_bytes(names), as_bytes(row), column) == ""
+  }
+
+  if (try names.get(column)).trim_chars(padding) != heading { return none }
+  Name.of((try row.get(column)).trim_chars(padding))
 }
 
 fn PositionRow.proxy(self) -> ProxyMeters {
@@ -364,6 +429,41 @@ spec fn is_row_from(
         and (if heading == "line" { cell == line })
         and (if heading == "year" { parsed_int(cell) == year })
     }
+  }
+}
+
+// Wherever a row of this CSV names a source and a line, that pair is among those stated.
+internal spec fn has_every_line_cell(stated: Set<StatedLine>, text: [u8]) -> Bool {
+  rows = table_in(text)
+  every at in 1..rows.size { has_line_cells(stated, rows[0], rows[at]) }
+}
+
+spec fn has_line_cells(stated: Set<StatedLine>, headings: [List<u8>], cells: [List<u8>]) -> Bool {
+  every source_at in 0..headings.size {
+    every line_at in 0..headings.size { has_pair(stated, headings, cells, source_at, line_at) }
+  }
+}
+
+spec fn has_pair(
+  stated: Set<StatedLine>,
+  headings: [List<u8>],
+  cells: [List<u8>],
+  source_at: Int,
+  line_at: Int,
+) -> Bool {
+  source = cell_under("source", headings, cells, source_at)
+  line = cell_under("line", headings, cells, line_at)
+  if source != "" and line != "" {
+    any one in stated { one.source == source and one.line == line }
+  }
+}
+
+// The trimmed cell in this column, or nothing if the column has another heading.
+spec fn cell_under(heading: [u8], headings: [List<u8>], cells: [List<u8>], column: Int) -> [u8] {
+  if 0 <= column < min(headings.size, cells.size) and is_headed(headings[column], heading) {
+    cells[column].trim_chars(ascii_set(" \t"))
+  } else {
+    ""
   }
 }
 

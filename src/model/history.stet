@@ -1,7 +1,7 @@
 // Every revision so far. Revision r is the rth change, and revision 0 is the empty start.
 pub module
 
-import ./records { BiasKey, BiasMeters, Change, Name, Revision, Vintage }
+import ./records { BiasKey, BiasMeters, Change, Name, Revision, StatedLine, Vintage }
 import ./snapshot { Snapshot, disagree_on_line }
 
 pub type History { pub readonly changes: List<Change> = [] }
@@ -100,6 +100,14 @@ pub spec fn keeps_biased_lines(earlier: [Change], later: [Change]) -> Bool {
     if has_bias(earlier, source) and last_line(earlier, source) is some(line) {
       has_bias(later, source) and last_line(later, source) == line
     }
+  }
+}
+
+// After these changes, each of these sources has the line that's stated, or has never had
+// positions.
+pub spec fn has_stated_lines(changes: [Change], stated: Set<StatedLine>) -> Bool {
+  every one in stated {
+    if last_line(changes, one.source) is some(line) { line == one.line }
   }
 }
 

@@ -28,6 +28,9 @@ pub data BiasKey { source: Name, transect: Name }
 // How far the datum line lies seaward of each source's proxy line on each transect.
 pub type Biases = Map<BiasKey, BiasMeters>
 
+// The line that a row of a list of biases gives its source. It's checked, and isn't recorded.
+pub data StatedLine { source: Name, line: Name }
+
 // What one revision records.
 pub type Change = vintage(Vintage) | biases(Biases)
 

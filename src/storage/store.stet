@@ -13,9 +13,9 @@ import error
 import io
 import tasks
 import model/history {
-  History, has_one_line_per_source, is_in_force, is_prefix, keeps_biased_lines,
+  History, has_one_line_per_source, has_stated_lines, is_in_force, is_prefix, keeps_biased_lines,
 }
-import model/records { Change, Name, Vintage }
+import model/records { Change, Name, StatedLine, Vintage }
 import model/snapshot { Snapshot }
 import server/wal
 
@@ -29,7 +29,8 @@ pub data Receipt { revision: Size, is_new: Bool }
 pub type Problem =
   | no_revisions
   | other_line(source: Name, line: Name, vintage: Name)  // The source marks that line already.
-  | biased_line(source: Name, line: Name)                // The source's biases are for that line.
+  | biased_line(source: Name, line: Name)  // The source's biases are for that line.
+  | misstated_line(StatedLine, line: Name)  // The source marks that line, and not the stated one.
   | damaged(Text)
   | unavailable(Text)  // The files couldn't be used, and nothing was recorded.
   | unconfirmed        // The revision was written, but the disk didn't confirm it.
@@ -85,7 +86,8 @@ pub fn read(folder: Path) -> History {
 
 // Records the change as the next revision, and returns once that's on disk. It creates the store if
 // there is none. Repeating a change records nothing, so it's safe to try again after a crash.
-pub fn record(folder: Path, take change: Change) -> Receipt {
+// `stated` has the lines that a list of biases says it's for.
+pub fn record(folder: Path, take change: Change, stated: Set<StatedLine> = Set()) -> Receipt {
   // Nothing is acknowledged unless the disk has confirmed it.
   claim if succeeds { last wal.wait_synced returned true }
   claim before wal.write(_) { wal.wait_synced never called }
@@ -119,11 +121,12 @@ pub fn record(folder: Path, take change: Change) -> Receipt {
 
   // The change is judged against the whole log, and the receipt has the place of its last record.
   claim before replay(history, _) { history.changes.size == replay.calls.size }
-  claim before append(history, asked) {
+  claim before append(history, asked, checked) {
     history.changes.size == replay.calls.size
       and keeps_what_was_replayed(history)
       and has_all_acknowledged(history)
       and identical(asked, change)
+      and identical(checked, stated)
   }
 
   claim if succeeds { last append returned receipt and receipt == result }
@@ -148,7 +151,7 @@ pub fn record(folder: Path, take change: Change) -> Receipt {
     // The writer closes the log when it's canceled, and notes its length. A BlockingLog doesn't, so
     // it would take damage to the last revision for a torn write, and use that number again.
     tasks.cancel_when(
-      () => append(edit history, change),
+      () => append(edit history, change, stated),
       () => wal.run_writer(_ => false, _ => false),
     )
   }
@@ -157,7 +160,7 @@ pub fn record(folder: Path, take change: Change) -> Receipt {
   receipt
 }
 
-fn append(edit history: History, take change: Change) -> Receipt {
+fn append(edit history: History, take change: Change, stated: Set<StatedLine>) -> Receipt {
   claim if succeeds { wal.write.calls.size == Int(result.is_new) }
   claim if succeeds {
     result.revision == old history.changes.size + Int(result.is_new)
@@ -182,12 +185,19 @@ fn append(edit history: History, take change: Change) -> Receipt {
     keeps_biased_lines(old history.changes, old history.changes + [change])
   }
 
+  // Nothing is written, or called unchanged, if it's stated to be for a line that its source isn't
+  // on.
+  claim before wal.write(_) { has_stated_lines(old history.changes, stated) }
+  claim if succeeds { has_stated_lines(old history.changes, stated) }
+
   // Nothing else is refused unless the disk fails.
   claim if has_one_line_per_source(old history.changes + [change])
-      and keeps_biased_lines(old history.changes, old history.changes + [change]) {
+      and keeps_biased_lines(old history.changes, old history.changes + [change])
+      and has_stated_lines(old history.changes, stated) {
     succeeds or wal.write failed _ or wal.wait_synced returned false
   }
 
+  check_stated_lines(stated, history)
   current = history.current()
   if change is :vintage(vintage) { check_line(vintage, history, current) }
   is_new = not current.has(change)
@@ -212,6 +222,16 @@ fn check_line(vintage: Vintage, history: History, current: Snapshot) {
 
   if current.conflict_with(vintage) is some(other) {
     fail Problem.other_line(other.source, other.line, other.name)
+  }
+}
+
+fn check_stated_lines(stated: Set<StatedLine>, history: History) {
+  claim succeeds == has_stated_lines(history.changes, stated)
+
+  for one in stated {
+    if history.line_of(one.source) is some(line) and line != one.line {
+      fail Problem.misstated_line(one, line)
+    }
   }
 }
 
