@@ -362,3 +362,43 @@ test "a query doesn't show a revision that it couldn't sync" {
   Fs.syncs_before_failure = each(0, 1)
   expect read("store") fails Problem.unavailable(_)
 }
+
+// Commands arrive 10 ms apart, most of them while a slow query is under way.
+type Tick = Int where 0 <= it <= 25
+data Arrival { is_query: Bool, tick: Tick }
+type Arrivals = List<Arrival> where it.size <= 6
+
+// Each command that records gives a transect of its own a bias, so a query shows which went first.
+fn key_of(command: Int) -> BiasKey { BiasKey { source: "chart", transect: "{command}" } }
+
+test "no query goes ahead of a command that was already waiting to record" (arrivals: Arrivals) {
+  _ = three_revisions()
+  var slow_query: io.Lock? = io.lock("store/", shared: true)
+  _ = tasks.all(
+    () => {
+      _ = tasks.sleep(200ms)
+      _ = slow_query.take()
+    },
+    () => tasks.map(List.filled_by(arrivals.size, at => at), command => arrive(arrivals, command)),
+  )
+}
+
+fn arrive(arrivals: [Arrival], command: Int) {
+  Arrival { is_query, tick } = arrivals[command]
+  _ = tasks.sleep(10ms * tick)
+  if not is_query {
+    _ = record("store", :biases(Map.of_pairs([(key_of(command), 1)])))
+    return
+  }
+
+  began = Clock.monotonic()
+  seen = read("store").current().biases
+  for other, arrival in arrivals {
+    if not arrival.is_query and arrival.tick < tick { expect seen.has(key_of(other)) }
+  }
+
+  // Queries don't wait for each other.
+  if arrivals.all(arrival => arrival.is_query or arrival.tick > tick) {
+    expect Clock.monotonic() - began < 5ms
+  }
+}
