@@ -11,6 +11,7 @@ pub module
 import bytes
 import error
 import io
+import system { Disk }
 import tasks
 import model/history {
   History, has_one_line_per_source, has_stated_lines, is_in_force, is_prefix, keeps_biased_lines,
@@ -18,10 +19,14 @@ import model/history {
 import model/records { Change, Name, StatedLine, Vintage }
 import model/snapshot { Snapshot }
 import server/wal
+import ./queue
 
 const log_name = "revisions"
 const log_files: List<Text> = ["{log_name}.0", "{log_name}.1"]
 const count_name = "revisions.count"
+
+// The queue borrows a file of the log, since a new one would be added even to a damaged store.
+const queue_name = "{log_name}.0"
 
 // The revision that a change is in force at. It isn't new if the store had the change already.
 pub data Receipt { revision: Size, is_new: Bool }
@@ -47,7 +52,7 @@ pub fn read(folder: Path) -> History {
   claim if succeeds { io.sync never failed _ }
 
   // It only reads and locks, unless it has found a revision that may not be on disk yet.
-  claim never uses files except [files.read, io.lock, io.sync]
+  claim never uses files except [files.read, io.lock, Disk.lock, io.sync]
   claim before io.sync(_) {
     any acknowledged_in(_) returned acknowledged { replay.calls.size > acknowledged }
   }
@@ -60,7 +65,7 @@ pub fn read(folder: Path) -> History {
   claim if succeeds { keeps_what_was_replayed(result) }
   claim if succeeds { has_all_acknowledged(result) }
 
-  _lock = io.lock("{folder}/", shared: true) catch e {
+  _lock = queue.lock_to_query(folder, "{folder}/{queue_name}") catch e {
     fail if e.reason is :missing { Problem.no_revisions } else { Problem.unavailable("{e}") }
   }
 
@@ -237,7 +242,7 @@ fn check_stated_lines(stated: Set<StatedLine>, history: History) {
 
 fn create_and_lock(folder: Path) -> io.Lock {
   io.make_folders(folder)
-  io.lock("{folder}/")
+  queue.lock_to_record(folder, "{folder}/{queue_name}")
 }
 
 // Returns how many revisions the log has to have, as far as the folder shows.
