@@ -89,9 +89,9 @@
   vintage has no positions, so it doesn't count. A span with no positions isn't refused.
 - `rates --line` takes a name as `load --line` does. One that's blank, or begins or ends with a space,
   is a wrong command line, and so is a `--from` that's later than `--to`.
-- Commands on one store wait their turn, though queries can run together. A command that records waits only
-  for the queries that were under way when it began to wait, and for others that record. So a later query
-  waits for it, even if it has been suspended. The system's clock says which began first.
+- Commands on one store go in the order that they began to wait, by the system's clock, though queries run
+  together. So a command that records waits only for the queries that were under way, and for others that
+  record. One that's suspended while it waits keeps its place, and holds up those behind it.
 - A query changes no file, and can read a store on a read-only disk if its last load finished. Other
   files may share the store's folder.
 - A store that has lost or damaged an acknowledged revision is refused, and isn't rolled back or

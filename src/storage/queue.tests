@@ -4,6 +4,10 @@ with Fs, Disk, FileInfo, FileControl = FakeDisk.new()
 
 fn create_store() { Fs.files["store/queue"] = [] }
 
+fn wait_to_record() -> Place? {
+  take_place(:exclusive, () => io.open_to_write("store/queue"))
+}
+
 // Returns how long the query waited, while another task did this.
 fn query_during(meanwhile: fn()) -> Duration {
   (_, waited) = tasks.all(meanwhile, () => {
@@ -17,10 +21,10 @@ fn query_during(meanwhile: fn()) -> Duration {
 
 test "a query waits for the places before its own, and not for later ones" {
   create_store()
-  var earlier = take_place("store/queue")
+  var earlier = wait_to_record()
   waited = query_during(() => {
     _ = tasks.sleep(1s)
-    later = take_place("store/queue")
+    later = wait_to_record()
     _ = earlier.take()
     _ = tasks.sleep(1m)
     expect later is not none
@@ -38,7 +42,7 @@ test "a command that began to wait before the store had its files still gets a p
       create_store()
       _ = tasks.sleep(2s)
       file = io.open("store/queue")
-      expect Disk.lock(file.handle, 1, current_place(), :shared) is :failed(:busy)
+      expect Disk.lock(file.handle, 1, 1 << 61, :shared) is :failed(:busy)
       _ = first_load.take()
     },
     () => { _ = lock_to_record("store", "store/queue") },

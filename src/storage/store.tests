@@ -371,7 +371,7 @@ type Arrivals = List<Arrival> where it.size <= 6
 // Each command that records gives a transect of its own a bias, so a query shows which went first.
 fn key_of(command: Int) -> BiasKey { BiasKey { source: "chart", transect: "{command}" } }
 
-test "no query goes ahead of a command that was already waiting to record" (arrivals: Arrivals) {
+test "commands go in the order that they arrive, though queries go together" (arrivals: Arrivals) {
   _ = three_revisions()
   var slow_query: io.Lock? = io.lock("store/", shared: true)
   _ = tasks.all(
@@ -394,7 +394,9 @@ fn arrive(arrivals: [Arrival], command: Int) {
   began = Clock.monotonic()
   seen = read("store").current().biases
   for other, arrival in arrivals {
-    if not arrival.is_query and arrival.tick < tick { expect seen.has(key_of(other)) }
+    if not arrival.is_query and arrival.tick != tick {
+      expect seen.has(key_of(other)) == (arrival.tick < tick)
+    }
   }
 
   // Queries don't wait for each other.
