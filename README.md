@@ -80,11 +80,16 @@ No cell or heading may hold a line break, even in a column that's ignored. Two d
 column of notes can't be told from one note on two lines, and would swallow the rows between them. Such
 a file is refused, and the message names the line where the cell begins.
 
+A row that's empty or has only commas is skipped, even above the header.
+
 A file needn't end with a line break, so one that was cut off inside its last number, at `14` of
 `140.5`, can't be detected. `revisions` shows how many rows were loaded.
 
 The exit code is 1 for a refused request or file, 2 for a wrong command line, and 3 if the store or
 the output couldn't be used. If a command that records is interrupted, run it again.
+
+Commands on one store take turns in the order that they arrive, and queries run together. So a load waits
+for the queries that are under way, and later ones wait for it.
 
 Each command reads the whole history into memory. With 2 million positions and 500,000 biases, a
 load or a query for one year takes about a second and up to 600 MB. If each position is on its own
@@ -144,7 +149,7 @@ its exact value, rounded once to three decimal places, with a half going away fr
 |-|-|
 | model | Vintages, biases, and their state at each revision |
 | correction | Corrects positions, answers queries, and works out rates |
-| storage | The write-ahead log. Only this layer may change files |
+| storage | The write-ahead log, and the queue for it. Only this layer may change files |
 | command | The command line, and CSV in and out |
 
 ## What's proved and what's tested
@@ -183,15 +188,19 @@ corrected already. If they're loaded under any heading but `datum_m`, they get t
   wherever its uncorrected ones lie.
 
 **Proved of a loaded file:**
-- A vintage is recorded with the name, source, line and year that were given, and with one position for
-  each row of its file that isn't empty.
+- A vintage is recorded with the name, source, line and year that were given.
+- A recorded file gives as many positions or biases as it has lines below its header, not counting those
+  that are empty or have only commas. So no quote can swallow a line.
 - If a file is recorded, so is every position or bias that was read from it, and no others are.
 - A load with `--distance-column datum_m` records nothing.
 - No row of a vintage's file has a `source`, `line` or `year` cell that contradicts what's recorded.
+- No row of a list of biases that's accepted has a `line` cell that contradicts the line of the source in
+  its `source` cell.
 - No transect or source that's recorded from a file has a no-break space.
 
 Reading the values is only tested: that each transect, distance and bias comes from the right column,
-and is what its cell says. So is reading every row of a list of biases.
+and is what its cell says. So are the refusal of a line break in a cell, and that a row of only commas
+never refuses a file.
 
 **Proved of the store:**
 - A load or a list of biases is written to the log as one record, which reads back as the same change.
@@ -202,10 +211,13 @@ and is what its cell says. So is reading every row of a list of biases.
 - Each record that's read from the log becomes one revision, in the order that it was read.
 - Nothing is answered or recorded if the log has fewer revisions than the count. If the count's file,
   revisions.count, is lost, this no longer protects the store.
+- If a store has revisions.end, and no count or a count of 0, the number of records that were found in its
+  log is saved as its count before the log is opened for writing.
 - No load gives a source positions on two lines at once.
 - Once a source has a bias and has had positions, no load gives it positions on another line.
 - Once the log is open, a change that keeps those two rules about lines is accepted, unless the disk
-  fails. The rules are checked when a change is recorded, and not when a store is read.
+  fails or its `line` cells were read as contradicting a source's line. The rules are checked when a
+  change is recorded, and not when a store is read.
 
 These proofs stop at the store's files. That a command reads back every record that earlier ones wrote,
 in order, and the count that they saved, is only tested. No proof here rules out a panic, or running out
@@ -216,6 +228,9 @@ of memory.
   and by killing the real program.
 - Commands that run at once, and the reports of a damaged store, with each byte of a small log changed
   or cut off in turn, any two files harmed together, and a copy stopped at each file.
+- That a refused or interrupted command lets no unfinished copy pass that was refused before it, with a
+  kill, a power cut or a disk error at each change to the disk.
+- That commands go in the order that they arrive, and that a load finishes beside loops of queries.
 - Parsing the command line and CSV, opening the files that were named, accepting a valid file or query,
   the messages and the exit codes.
 - That a load reads the cells of the chosen columns, or names the column that's missing or bad, on
@@ -223,9 +238,9 @@ of memory.
 - That `rates` refuses a line with no positions, and a span that runs backward.
 - The rows that `biases` and `revisions` print.
 - That a store from an earlier version answers as it did, though it holds what's now refused. One that
-  has neither revisions.count nor revisions.end is refused as damaged (see REVIEWS.md).
+  has neither revisions.count nor revisions.end is refused as damaged.
 
-On generated histories, every receipt, the refusals of a second line, and the whole output of
-`positions`, `rates`, `biases` and `revisions` are compared with a plain model that numbers its own
-revisions. Its figures are worked out in exact fractions, and are also compared on generated years and
-distances of every size.
+On generated histories, every receipt, the refusals of a second line or of its bias, and the whole
+output of `positions`, `rates`, `biases` and `revisions` are compared with a plain model that numbers
+its own revisions. Its figures are worked out in exact fractions, and are also compared on generated
+years and distances of every size.

@@ -1,5 +1,8 @@
 # Reviews
 
+Since these reviews, the first one's bug 2 and the second one's bugs 1 to 3 have been mended, and so have
+ditto marks and the `line` column of a list of biases. The owner has made the first one's bug 1 a rule.
+
 ## 2027-01-07, at 4c63d5f
 
 I found no wrong position or rate, no lost revision and no panic. I found four small bugs, each of which
