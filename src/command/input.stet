@@ -160,7 +160,6 @@ fn add_line_cells(edit stated: Set<StatedLine>, names: [Text], row: [Text]) {
 
   spec (headings, cells) = (as_bytes(names), as_bytes(row))
   for source_at in 0..names.size {
-    invariant every one in old stated { stated.has(one) }
     invariant every done in 0..source_at {
       every at in 0..names.size { has_pair(stated, headings, cells, done, at) }
     }
@@ -226,7 +225,6 @@ fn rows<T: csv.Csv + Owned>(text: Str, rename: fn(Str) -> Text?) -> List<T> {
   lines = text.lines()
   for index, line in lines {
     invariant listed.size + Int(has_header) == count_filled(lines[..index])
-    invariant has_header or listed.is_empty()
 
     if is_blank_row(line) { continue }
     number = index + 1
