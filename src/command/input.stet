@@ -315,7 +315,7 @@ fn check_header<T: csv.Csv + Owned>(names: [Text], line: Int) {
 }
 
 // If the file has a column headed source, line or year, each of its cells has to match or be blank.
-// This reads the text again, since a decoded row doesn't know which line of the file it was on.
+// This reads the text again, since a decoded row has only the chosen columns.
 fn check_own_columns(text: Str, source: Str, line: Str, year: Year) {
   claim if succeeds { is_all_from(text, source, line, year) }
 

@@ -102,7 +102,7 @@ pub fn record(folder: Path, take change: Change, stated: Set<StatedLine> = Set()
   // The count never runs ahead of the disk or behind a receipt.
   claim before save_count(_, count) {
     last wal.wait_synced returned true
-      or count == 0
+      or (count == 0 and last was_ever_closed returned false and last acknowledged_in returned 0)
       or (sync_log returned _ and last count_records returned found and count == found)
   }
 
