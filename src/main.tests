@@ -3,34 +3,16 @@ import codec
 import server/scenarios {
   CommandResult, check_all_or_nothing, check_concurrent, run_command, write_file,
 }
+import ./scenes/tool {
+  expect_nothing_recorded, expect_refused, load_chart, load_dune, load_photo, load_rows, output_of,
+  photo_keeps_its_line, positions_header, refusal, revise_biases, revise_first, revise_rows,
+  revise_second, with_tool,
+}
 import ./plain_store { Cells, PlainStore, Request, Study, Three, meters, sources, transects }
-
-fn with_tool(scene: fn()) {
-  files: [(Str, [u8]); 4] = [
-    ("chart.csv", "transect,proxy_m\n1,130\n2,140.5\n"),
-    ("photo.csv", "transect,proxy_m\n10,90\n2,120.25\n1,110\n"),
-    ("first.csv", "source,transect,bias_m\nphoto,10,4\nphoto,2,5\nchart,1,12\n"),
-    ("second.csv", "source,transect,bias_m\nphoto,2,-1.5\nphoto,1,3\n"),
-  ]
-  scenarios.run(main, autostart: false, files: files, scene)
-}
-
-const load_chart = "store load t-1934 chart.csv --source chart --line high-water --year 1934"
-const load_photo = "store load air-1978 photo.csv --source photo --line wet-dry --year 1978"
-
-// Returns what a command prints, which has to succeed.
-fn output_of(arguments: Str) -> Text {
-  ran = run_command(arguments)
-  expect ran.exit_code == 0
-  ran.stdout
-}
-
-fn refusal(message: Str) -> CommandResult {
-  CommandResult { exit_code: 1, stderr: "shoreline: {message}\n" }
-}
 
 test "each load is a revision, unless it changes nothing" with scenarios {
   with_tool(() => {
+    expect_nothing_recorded()
     expect output_of(load_chart) == "recorded revision 1\n"
     expect run_command(load_photo) == CommandResult { stdout: "recorded revision 2\n" }
     expect output_of(load_chart) == "unchanged at revision 2\n"
@@ -80,30 +62,31 @@ test "a vintage with one bad row records nothing" with scenarios {
   )
   with_tool(() => {
     write_file("chart.csv", contents)
-    expect run_command(load_chart) == refusal("chart.csv: {message}")
-    expect run_command("store revisions") == refusal("nothing has been recorded in that store")
+    expect_refused(load_chart, "chart.csv: {message}")
   })
+}
+
+fn command_for(file: Str) -> Str {
+  if file == "biases.csv" { revise_biases } else { load_photo }
 }
 
 const line_break = "a cell can't hold a line break or a lone quote, such as a ditto mark"
 
 test "a file with a line break in a cell or a heading records nothing" with scenarios {
-  revise = "store revise-biases photo.csv"
-  (command, contents, line) = each(
-    (load_photo, "transect,note,proxy_m\nT1,cliff,130\nT2,\",140\nT3,\",150\n", 3),
-    (load_photo, "transect,proxy_m,note\nT1,130,\"\nT2,140,\"cliff, steep\"\n", 2),
-    (load_photo, "transect,proxy_m,\"field\nnote\"\nT1,130,cliff\n", 1),
-    (load_photo, "transect,proxy_m\n\n\"T\r1\",130\n", 3),
+  (file, contents, line) = each(
+    ("photo.csv", "transect,note,proxy_m\nT1,cliff,130\nT2,\",140\nT3,\",150\n", 3),
+    ("photo.csv", "transect,proxy_m,note\nT1,130,\"\nT2,140,\"cliff, steep\"\n", 2),
+    ("photo.csv", "transect,proxy_m,\"field\nnote\"\nT1,130,cliff\n", 1),
+    ("photo.csv", "transect,proxy_m\n\n\"T\r1\",130\n", 3),
     (
-      revise,
+      "biases.csv",
       "source,transect,bias_m,note\r\n,,,\r\nphoto,T1,1,lidar\r\nphoto,T2,2,\"\r\nphoto,T3,3,\"\r\n",
       4,
     ),
   )
   with_tool(() => {
-    write_file("photo.csv", contents)
-    expect run_command(command) == refusal("photo.csv: {line_break}, on line {line}")
-    expect run_command("store revisions") == refusal("nothing has been recorded in that store")
+    write_file(file, contents)
+    expect_refused(command_for(file), "{file}: {line_break}, on line {line}")
   })
 }
 
@@ -117,18 +100,18 @@ test "a row of only commas is skipped, wherever it is and however many it has" w
     write_file("photo.csv", contents)
     write_file("first.csv", ",,,\nsource,transect,bias_m\n,\nphoto,T1,2\n,,,,,\n")
     expect output_of(load_photo) == "recorded revision 1\n"
-    expect output_of("store revise-biases first.csv") == "recorded revision 2\n"
+    expect output_of(revise_first) == "recorded revision 2\n"
     expect output_of("store positions")
-      == "{header}\n2,T1,corrected,1978,air-1978,photo,wet-dry,1.000,2.000,3.000\n"
+      == "{positions_header}\n2,T1,corrected,1978,air-1978,photo,wet-dry,1.000,2.000,3.000\n"
   })
 }
 
 test "a file that has only skipped rows is refused" with scenarios {
-  (command, column) = each((load_photo, "transect"), ("store revise-biases photo.csv", "source"))
+  (file, column) = each(("photo.csv", "transect"), ("biases.csv", "source"))
   with_tool(() => {
-    write_file("photo.csv", "\n,,\n,\n")
-    expect run_command(command)
-      == refusal("photo.csv: {column}: there's no column with this name, on line 1")
+    write_file(file, "\n,,\n,\n")
+    expect run_command(command_for(file))
+      == refusal("{file}: {column}: there's no column with this name, on line 1")
   })
 }
 
@@ -144,13 +127,15 @@ test "a file whose own columns contradict the options records nothing" with scen
     ("transect,year,proxy_m\nT1,c. 1978,90\n", "year", "1978", 2),
     ("transect,year,proxy_m\nT1,99999999999999999999,90\n", "year", "1978", 2),
     ("transect,year,proxy_m, year\nT1,1978,90,1934\n", "year", "1978", 2),
+    (",,\ntransect,proxy_m,year\nT1,120,1978\n,\nT2,131,1934\n", "year", "1978", 5),
     ("\u{feff}year,transect,proxy_m\r\n\r\n,,\r\n,\"T,1\",9\r\n1934,T2,9", "year", "1978", 5),
   )
   with_tool(() => {
     write_file("photo.csv", contents)
-    expect run_command(load_photo)
-      == refusal("photo.csv: {column}: doesn't match --{column} {option}, on line {line}")
-    expect run_command("store revisions") == refusal("nothing has been recorded in that store")
+    expect_refused(
+      load_photo,
+      "photo.csv: {column}: doesn't match --{column} {option}, on line {line}",
+    )
   })
 }
 
@@ -167,7 +152,7 @@ test "a file's own columns may agree with the options, or be blank" with scenari
     )
     expect output_of(load_photo) == "recorded revision 1\n"
     expect output_of("store positions") == """
-      {header}
+      {positions_header}
       1,T1,uncorrected,1978,air-1978,photo,wet-dry,100.000,,
       1,T2,uncorrected,1978,air-1978,photo,wet-dry,110.000,,
       1,T3,uncorrected,1978,air-1978,photo,wet-dry,120.000,,
@@ -248,13 +233,30 @@ test "files load under their own headings, which aren't recorded" with scenarios
       == refusal("photo.csv: Distance: must be a number with at most 3 decimal places, on line 3")
 
     write_file("first.csv", "source,transect,bias_m\nchart,T1,12\nphoto,T1,3\n")
-    expect output_of("store revise-biases first.csv") == "recorded revision 3\n"
+    expect output_of(revise_first) == "recorded revision 3\n"
     expect output_of("store positions") == """
-      {header}
+      {positions_header}
       3,T1,corrected,1934,t-1934,chart,high-water,130.000,12.000,142.000
       3,T1,corrected,1978,air-1978,photo,wet-dry,110.000,3.000,113.000
       3,T2,uncorrected,1934,t-1934,chart,high-water,140.500,,
       3,T2,uncorrected,1978,air-1978,photo,wet-dry,120.250,,
+
+      """
+  })
+}
+
+test "a chosen column is read among rows of only commas and quoted notes" with scenarios {
+  with_tool(() => {
+    write_file(
+      "photo.csv",
+      ",,\n\n,\ntransect,Dist,note\nT1,130,\"cliff, 12\"\" post\"\n,\nT2,140.5,\n,,,,\nT3,90,\n",
+    )
+    expect output_of("{load_photo} --distance-column Dist") == "recorded revision 1\n"
+    expect output_of("store positions") == """
+      {positions_header}
+      1,T1,uncorrected,1978,air-1978,photo,wet-dry,130.000,,
+      1,T2,uncorrected,1978,air-1978,photo,wet-dry,140.500,,
+      1,T3,uncorrected,1978,air-1978,photo,wet-dry,90.000,,
 
       """
   })
@@ -277,8 +279,7 @@ test "a file under its own headings is refused in its own words" with scenarios 
   )
   with_tool(() => {
     write_file("chart.csv", contents)
-    expect run_command("{load_chart} {gis_columns}") == refusal("chart.csv: {message}")
-    expect run_command("store revisions") == refusal("nothing has been recorded in that store")
+    expect_refused("{load_chart} {gis_columns}", "chart.csv: {message}")
   })
 }
 
@@ -320,9 +321,9 @@ test "a distance may have an exponent" with scenarios {
     write_file("chart.csv", "transect,proxy_m\n1,1e+05\n2,1.305000000000000000e+02\n3,15e-1\n")
     write_file("first.csv", "source,transect,bias_m\nchart,2,-1.25E+01\n")
     _ = output_of(load_chart)
-    _ = output_of("store revise-biases first.csv")
+    _ = output_of(revise_first)
     expect output_of("store positions") == """
-      {header}
+      {positions_header}
       2,1,uncorrected,1934,t-1934,chart,high-water,100000.000,,
       2,2,corrected,1934,t-1934,chart,high-water,130.500,-12.500,118.000
       2,3,uncorrected,1934,t-1934,chart,high-water,1.500,,
@@ -333,9 +334,9 @@ test "a distance may have an exponent" with scenarios {
 
 test "biases are merged, and can be listed as of any revision" with scenarios {
   with_tool(() => {
-    expect output_of("store revise-biases first.csv") == "recorded revision 1\n"
-    expect output_of("store revise-biases second.csv") == "recorded revision 2\n"
-    expect output_of("store revise-biases second.csv") == "unchanged at revision 2\n"
+    expect output_of(revise_first) == "recorded revision 1\n"
+    expect output_of(revise_second) == "recorded revision 2\n"
+    expect output_of(revise_second) == "unchanged at revision 2\n"
     expect output_of("store biases") == """
       as_of,source,transect,bias_m
       2,chart,1,12.000
@@ -375,43 +376,36 @@ test "a list of biases with one bad row records nothing" with scenarios {
   )
   with_tool(() => {
     write_file("bad.csv", "source,transect,bias_m\nphoto,1,4\n{bad_row}\n")
-    expect run_command("store revise-biases bad.csv") == refusal("bad.csv: {message}, on line 3")
-    expect run_command("store revisions") == refusal("nothing has been recorded in that store")
+    expect_refused("store revise-biases bad.csv", "bad.csv: {message}, on line 3")
   })
 }
 
 test "a name with a no-break space refuses its file" with scenarios {
-  revise = "store revise-biases photo.csv"
-  (command, contents, column) = each(
-    (revise, "source,transect,bias_m\nphoto,2,4\nphoto,T1\u{a0},5\n", "transect"),
-    (revise, "source,transect,bias_m\nphoto,2,4\n\u{a0}photo,T1,5\n", "source"),
-    (load_photo, "transect,proxy_m\nT1,90\nT\u{a0}2,70\n", "transect"),
-    (load_photo, "transect,proxy_m\nT1,90\n \u{a0},70\n", "transect"),
+  (file, contents, column) = each(
+    ("biases.csv", "source,transect,bias_m\nphoto,2,4\nphoto,T1\u{a0},5\n", "transect"),
+    ("biases.csv", "source,transect,bias_m\nphoto,2,4\n\u{a0}photo,T1,5\n", "source"),
+    ("photo.csv", "transect,proxy_m\nT1,90\nT\u{a0}2,70\n", "transect"),
+    ("photo.csv", "transect,proxy_m\nT1,90\n \u{a0},70\n", "transect"),
   )
   with_tool(() => {
-    _ = output_of("store revise-biases first.csv")
-    before = output_of("store revisions")
-    write_file("photo.csv", contents)
-    expect run_command(command)
-      == refusal("photo.csv: {column}: can't hold a no-break space, on line 3")
-    expect output_of("store revisions") == before
+    _ = output_of(revise_first)
+    write_file(file, contents)
+    expect_refused(command_for(file), "{file}: {column}: can't hold a no-break space, on line 3")
   })
 }
-
-const header = "as_of,transect,status,year,vintage,source,line,proxy_m,bias_m,datum_m"
 
 fn record_four_revisions() {
   _ = output_of(load_chart)
   _ = output_of(load_photo)
-  _ = output_of("store revise-biases first.csv")
-  _ = output_of("store revise-biases second.csv")
+  _ = output_of(revise_first)
+  _ = output_of(revise_second)
 }
 
 test "positions are corrected by the newest bias alone" with scenarios {
   with_tool(() => {
     record_four_revisions()
     expect output_of("store positions") == """
-      {header}
+      {positions_header}
       4,1,corrected,1934,t-1934,chart,high-water,130.000,12.000,142.000
       4,1,corrected,1978,air-1978,photo,wet-dry,110.000,3.000,113.000
       4,2,uncorrected,1934,t-1934,chart,high-water,140.500,,
@@ -426,14 +420,14 @@ test "a year and a revision choose what's seen" with scenarios {
   with_tool(() => {
     record_four_revisions()
     expect output_of("store positions --year 1980 --as-of 3") == """
-      {header}
+      {positions_header}
       3,1,uncorrected,1978,air-1978,photo,wet-dry,110.000,,
       3,2,corrected,1978,air-1978,photo,wet-dry,120.250,5.000,125.250
       3,10,corrected,1978,air-1978,photo,wet-dry,90.000,4.000,94.000
 
       """
     expect output_of("store positions --year 1977 --as-of 2") == """
-      {header}
+      {positions_header}
       2,1,uncorrected,1934,t-1934,chart,high-water,130.000,,
       2,2,uncorrected,1934,t-1934,chart,high-water,140.500,,
       2,10,unmapped,,,,,,,
@@ -468,7 +462,7 @@ test "a name with a comma or a quote is written as it was read" with scenarios {
     write_file("chart.csv", "\u{feff}transect,proxy_m\r\n\"Ré, \"\"N\"\"\",-3\r\n")
     _ = output_of(load_chart)
     expect output_of("store positions")
-      == "{header}\n1,\"Ré, \"\"N\"\"\",uncorrected,1934,t-1934,chart,high-water,-3.000,,\n"
+      == "{positions_header}\n1,\"Ré, \"\"N\"\"\",uncorrected,1934,t-1934,chart,high-water,-3.000,,\n"
   })
 }
 
@@ -477,9 +471,9 @@ test "names that differ only in case or leading zeros don't share a bias" with s
     write_file("chart.csv", "transect,proxy_m\nT1,1\nt1,2\nT01,3\n")
     write_file("first.csv", "source,transect,bias_m\nchart,T1,10\nChart,t1,20\n")
     _ = output_of(load_chart)
-    _ = output_of("store revise-biases first.csv")
+    _ = output_of(revise_first)
     expect output_of("store positions") == """
-      {header}
+      {positions_header}
       2,T1,corrected,1934,t-1934,chart,high-water,1.000,10.000,11.000
       2,T01,uncorrected,1934,t-1934,chart,high-water,3.000,,
       2,t1,uncorrected,1934,t-1934,chart,high-water,2.000,,
@@ -490,16 +484,6 @@ test "names that differ only in case or leading zeros don't share a bias" with s
 
 const rates_header = "as_of,transect,basis,line,used,left_out,first_year,last_year,"
   + "net_m,end_point_m_yr,regression_m_yr,std_error_m_yr,r2"
-
-fn load_rows(name: Str, source: Str, line: Str, year: Int, rows: Str) {
-  write_file("in.csv", "transect,proxy_m\n{rows}")
-  _ = output_of("store load {name} in.csv --source {source} --line {line} --year {year}")
-}
-
-fn revise_rows(rows: Str) {
-  write_file("in.csv", "source,transect,bias_m\n{rows}")
-  _ = output_of("store revise-biases in.csv")
-}
 
 fn record_five_revisions() {
   load_rows("t-1930", "chart", "high-water", 1930, "T1,130\nT2,140.5\nT3,88\nT10,50\n")
@@ -601,14 +585,12 @@ test "a line is refused unless it has a position at that revision, in any year" 
 
 test "rates need a revision that exists" with scenarios {
   with_tool(() => {
-    expect run_command("store rates") == refusal("nothing has been recorded in that store")
+    expect_nothing_recorded("store rates")
     _ = output_of(load_chart)
     expect output_of("store rates --as-of 0") == "{rates_header}\n"
     expect run_command("store rates --as-of 2") == refusal("there's no revision 2; the latest is 1")
   })
 }
-
-const load_dune = "store load dune chart.csv --source photo --line vegetation --year 1990"
 
 test "a source marks one line, so its bias isn't applied to another" with scenarios {
   with_tool(() => {
@@ -625,9 +607,6 @@ test "a source marks one line, so its bias isn't applied to another" with scenar
   })
 }
 
-const photo_keeps_its_line =
-  "source photo has biases for the wet-dry line; use a new source name for another line"
-
 test "a source with a bias keeps its line, whatever has become of its vintage" with scenarios {
   // The vintage is left in force, emptied under the other line, or given to another source.
   meanwhile = each(
@@ -639,11 +618,9 @@ test "a source with a bias keeps its line, whatever has become of its vintage" w
   with_tool(() => {
     write_file("empty.csv", "transect,proxy_m\n")
     _ = output_of(load_photo)
-    _ = output_of("store revise-biases first.csv")
+    _ = output_of(revise_first)
     _ = output_of(meanwhile)
-    before = output_of("store revisions")
-    expect run_command(other_line) == refusal(photo_keeps_its_line)
-    expect output_of("store revisions") == before
+    expect_refused(other_line, photo_keeps_its_line)
     _ = output_of(other_line.replace("--source photo", "--source plants"))
     _ = output_of(load_photo)
   })
@@ -656,18 +633,23 @@ test "a source's line is its latest, and is fixed by any bias, even a later 0" w
     write_file("photo.csv", "transect,proxy_m\n")
     _ = output_of(load_photo)
     write_file("first.csv", "source,transect,bias_m\nphoto,unmapped,0\n")
-    _ = output_of("store revise-biases first.csv")
+    _ = output_of(revise_first)
     expect run_command(load_dune) == refusal(photo_keeps_its_line)
   })
 }
 
 test "a source that has a bias, but has never had positions, takes any line" with scenarios {
   with_tool(() => {
-    _ = output_of("store revise-biases first.csv")
+    _ = output_of(revise_first)
     write_file("photo.csv", "transect,proxy_m\n")
     _ = output_of(load_photo)
     expect output_of(load_dune) == "recorded revision 3\n"
   })
+}
+
+fn revise_with_lines(rows: Str) -> CommandResult {
+  write_file("biases.csv", "source,transect,line,bias_m\n{rows}")
+  run_command(revise_biases)
 }
 
 fn bias_for(line: Str) -> CommandResult {
@@ -675,39 +657,35 @@ fn bias_for(line: Str) -> CommandResult {
 }
 
 test "a list with a bias for another line is refused, even if it changes nothing" with scenarios {
-  revise = "store revise-biases in.csv"
   with_tool(() => {
-    write_file(
-      "photo.csv",
-      ",,\n\n,\ntransect,Dist,note\nT1,130,\"cliff, 12\"\" post\"\n,\nT2,140.5,\n,,,,\nT3,90,\n",
-    )
-    expect output_of("{load_photo} --distance-column Dist") == "recorded revision 1\n"
-
-    write_file("photo.csv", ",,\ntransect,proxy_m,year\nT1,120,1978\n,\nT2,131,1934\n")
-    expect run_command(load_photo)
-      == refusal("photo.csv: year: doesn't match --year 1978, on line 5")
-
-    write_file(
-      "in.csv",
-      "source,transect,line,bias_m\nphoto,T3,wet-dry,7\nphoto,T1,vegetation,40\n",
-    )
-    expect run_command(revise) == bias_for("vegetation")
-
-    write_file(
-      "in.csv",
-      ",,,\nsource,transect,line,bias_m\nphoto,T1, wet-dry ,3\n,\nphoto,T2,,-1.25\nchart,T1,high-water,12\n,,,,,\n",
-    )
-    expect output_of(revise) == "recorded revision 2\n"
-
-    write_file("in.csv", ",\nsource,transect,line,bias_m\nphoto,T1,vegetation,3\n")
-    expect run_command(revise) == bias_for("vegetation")
+    load_rows("air-1978", "photo", "wet-dry", 1978, "T1,130\nT2,140.5\nT3,90\n")
+    expect revise_with_lines("photo,T3,wet-dry,7\nphoto,T1,vegetation,40\n")
+      == bias_for("vegetation")
+    expect revise_with_lines("photo,T1, wet-dry ,3\nphoto,T2,,-1.25\nchart,T1,high-water,12\n")
+      == CommandResult { stdout: "recorded revision 2\n" }
+    expect revise_with_lines("photo,T1,vegetation,3\n") == bias_for("vegetation")
     expect output_of("store positions") == """
-      {header}
+      {positions_header}
       2,T1,corrected,1978,air-1978,photo,wet-dry,130.000,3.000,133.000
       2,T2,corrected,1978,air-1978,photo,wet-dry,140.500,-1.250,139.250
       2,T3,uncorrected,1978,air-1978,photo,wet-dry,90.000,,
 
       """
+  })
+}
+
+test "a list's line column is checked among rows of only commas" with scenarios {
+  with_tool(() => {
+    _ = output_of(load_photo)
+    write_file(
+      "biases.csv",
+      ",,,\nsource,transect,line,bias_m\nphoto,T1, wet-dry ,3\n,\nphoto,T2,,-1.25\n,,,,,\n",
+    )
+    expect output_of(revise_biases) == "recorded revision 2\n"
+    expect output_of("store biases")
+      == "as_of,source,transect,bias_m\n2,photo,T1,3.000\n2,photo,T2,-1.250\n"
+    write_file("biases.csv", ",\nsource,transect,line,bias_m\nphoto,T1,vegetation,3\n")
+    expect run_command(revise_biases) == bias_for("vegetation")
   })
 }
 
@@ -720,8 +698,8 @@ test "every column of a list that's headed line is checked, and no other" with s
   )
   with_tool(() => {
     _ = output_of(load_photo)
-    write_file("in.csv", "{headings}, source ,transect,bias_m\n{cells}, photo ,1,3\n")
-    expect run_command("store revise-biases in.csv") == match refused {
+    write_file("biases.csv", "{headings}, source ,transect,bias_m\n{cells}, photo ,1,3\n")
+    expect run_command(revise_biases) == match refused {
       some(line) => bias_for(line)
       none => CommandResult { stdout: "recorded revision 2\n" }
     }
@@ -768,13 +746,13 @@ test "an old store answers as it did, though it holds what's now refused" with s
 
       """
     expect output_of("store positions") == """
-      {header}
+      {positions_header}
       3,T1,corrected,1978,air-1978,photo,vegetation,70.000,12.000,82.000
       3,T1\u{a0},corrected,1978,air-1978,photo,vegetation,80.000,5.000,85.000
 
       """
     expect output_of("store positions --year 1980 --as-of 2")
-      == "{header}\n2,T1,corrected,1978,air-1978,photo,wet-dry,100.000,12.000,112.000\n"
+      == "{positions_header}\n2,T1,corrected,1978,air-1978,photo,wet-dry,100.000,12.000,112.000\n"
   })
 }
 
@@ -797,7 +775,7 @@ test "an old store answers as it did, though a name in it has a line break" with
   with_tool(() => {
     write_store(two_line_log_in_hex, "\n2933565335 100 3 1 15\n", 2)
     expect output_of("store positions")
-      == "{header}\n2,\"T\n1\",corrected,2000,a,s,l,130.000,12.000,142.000\n"
+      == "{positions_header}\n2,\"T\n1\",corrected,2000,a,s,l,130.000,12.000,142.000\n"
     expect output_of(load_chart) == "recorded revision 3\n"
   })
 }
@@ -815,7 +793,7 @@ test "refusals between good loads leave no trace in the revisions" with scenario
     )
     expect output_of(load_photo) == "recorded revision 1\n"
     write_file("biases.csv", "source,transect,bias_m\nphoto,T1,12\n")
-    expect output_of("store revise-biases biases.csv") == "recorded revision 2\n"
+    expect output_of(revise_biases) == "recorded revision 2\n"
 
     reload = "store load air-1978 plants.csv --source photo --line vegetation --year 1978"
     write_file("plants.csv", "transect,proxy_m\nT1,70\nT2,82\n")
@@ -861,10 +839,10 @@ const length_note: List<Text> = ["store/revisions.end"]
 
 test "whatever fails, a revision is recorded whole or not at all" with scenarios {
   set_time_limit(120s)
-  command = each(load_photo, "store revise-biases second.csv")
+  command = each(load_photo, revise_second)
   with_tool(() => {
     _ = output_of(load_chart)
-    _ = output_of("store revise-biases first.csv")
+    _ = output_of(revise_first)
     check_all_or_nothing(command, reads: reads, ignored_files: length_note)
   })
 }
@@ -876,7 +854,7 @@ test "whatever fails, a new store has its first revision or none" with scenarios
 
 table Concurrent | arguments: Str {
   load           | load_photo
-  revise         | "store revise-biases first.csv"
+  revise         | revise_first
   query          | "store positions"
 }
 
@@ -903,7 +881,7 @@ test "a bias and a change of line at once act as if one came first" with scenari
   with_tool(() => {
     _ = output_of(load_photo)
     other_line = load_photo.replace("wet-dry", "vegetation")
-    check_concurrent("store revise-biases first.csv", other_line, reads: reads)
+    check_concurrent(revise_first, other_line, reads: reads)
   })
 }
 
@@ -913,7 +891,7 @@ test "a bias for a line and a move to another at once act as if one came first" 
     _ = output_of(load_photo)
     write_file("first.csv", "source,transect,line,bias_m\nphoto,1,wet-dry,3\n")
     other_line = load_photo.replace("wet-dry", "vegetation")
-    check_concurrent("store revise-biases first.csv", other_line, reads: reads)
+    check_concurrent(revise_first, other_line, reads: reads)
   })
 }
 
@@ -922,8 +900,8 @@ test "rates that run while biases are revised see all of them or none" with scen
   with_tool(() => {
     _ = output_of(load_chart)
     _ = output_of(load_photo)
-    _ = output_of("store revise-biases first.csv")
-    check_concurrent("store rates", "store revise-biases second.csv", reads: reads)
+    _ = output_of(revise_first)
+    check_concurrent("store rates", revise_second, reads: reads)
   })
 }
 
@@ -951,9 +929,7 @@ test "damage to the last revision is reported, and nothing is written over it" w
     at = log.find_bytes("air-1978") else panic("the vintage is in the log")
     if is_cut_short { log.truncate(at) } else { log[at] = 'x' }
     write_file("store/revisions.0", log)
-    for command in ["store positions", "store revise-biases first.csv", "store revisions"] {
-      expect_damaged(command)
-    }
+    for command in ["store positions", revise_first, "store revisions"] { expect_damaged(command) }
 
     expect_damaged("store rates")
 
@@ -1073,7 +1049,7 @@ test "every receipt, and every answer as of each revision, matches the model" (
     model = take_steps(steps)
     latest = model.recorded.size
     if latest == 0 {
-      expect run_command("store revisions") == refusal("nothing has been recorded in that store")
+      expect_nothing_recorded()
       return
     }
 
@@ -1133,7 +1109,7 @@ test "whatever is sent, a source's biases only ever correct one line" (requests:
       sent = send(request, false)
       if sent.exit_code != 0 { continue }
       if sent.stdout == "unchanged at revision 0\n" {
-        expect run_command("store positions") == refusal("nothing has been recorded in that store")
+        expect_nothing_recorded("store positions")
         continue
       }
 
