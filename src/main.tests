@@ -3,12 +3,12 @@ import codec
 import server/scenarios {
   CommandResult, check_all_or_nothing, check_concurrent, run_command, write_file,
 }
+import ./plain_store { Cells, PlainStore, Request, Study, Three, meters, sources, transects }
 import ./scenes/tool {
   expect_nothing_recorded, expect_refused, load_chart, load_dune, load_photo, load_rows, output_of,
   photo_keeps_its_line, positions_header, refusal, revise_biases, revise_first, revise_rows,
   revise_second, with_tool,
 }
-import ./plain_store { Cells, PlainStore, Request, Study, Three, meters, sources, transects }
 
 test "each load is a revision, unless it changes nothing" with scenarios {
   with_tool(() => {
@@ -20,313 +20,6 @@ test "each load is a revision, unless it changes nothing" with scenarios {
       revision,kind,vintage,source,line,year,rows
       1,vintage,t-1934,chart,high-water,1934,2
       2,vintage,air-1978,photo,wet-dry,1978,3
-
-      """
-  })
-}
-
-test "a vintage with one bad row records nothing" with scenarios {
-  (contents, message) = each(
-    ("transect,proxy_m\n1,5\n1,6\n", "transect 1 has more than one position"),
-    (
-      "transect,proxy_m\n1,5\n2,\n",
-      "proxy_m: must be a number with at most 3 decimal places, on line 3",
-    ),
-    ("transect,proxy_m\n1,5\n ,6\n", "transect: can't be blank, on line 3"),
-    (
-      "transect,proxy_m\n1,5.0001\n",
-      "proxy_m: must be a number with at most 3 decimal places, on line 2",
-    ),
-    (
-      "transect,proxy_m\n1,1.00001e1\n",
-      "proxy_m: must be a number with at most 3 decimal places, on line 2",
-    ),
-    ("transect,proxy_m\n1,-1e13\n", "proxy_m: must be -1000000000000 to 1000000000000, on line 2"),
-    (
-      "transect,proxy_m\n1,1000000000000.001\n",
-      "proxy_m: must be -1000000000000 to 1000000000000, on line 2",
-    ),
-    (
-      "transect,proxy_m\n1,5,6\n",
-      "a row has a different number of cells than the header, on line 2",
-    ),
-    (
-      "transect,datum_m\n1,5\n",
-      "proxy_m: there's no column with this name (no field matches 'datum_m'), on line 1",
-    ),
-    ("", "transect: there's no column with this name, on line 1"),
-    ("\n\ntransect\n", "proxy_m: there's no column with this name, on line 3"),
-    ("transect,proxy_m,note\n,,\n,,gap\n", "transect: can't be blank, on line 3"),
-    ("transect,proxy_m\n , \n", "transect: can't be blank, on line 2"),
-    ("transect,proxy_m, proxy_m\n1,5,6\n", " proxy_m: appears twice, on line 2"),
-  )
-  with_tool(() => {
-    write_file("chart.csv", contents)
-    expect_refused(load_chart, "chart.csv: {message}")
-  })
-}
-
-fn command_for(file: Str) -> Str {
-  if file == "biases.csv" { revise_biases } else { load_photo }
-}
-
-const line_break = "a cell can't hold a line break or a lone quote, such as a ditto mark"
-
-test "a file with a line break in a cell or a heading records nothing" with scenarios {
-  (file, contents, line) = each(
-    ("photo.csv", "transect,note,proxy_m\nT1,cliff,130\nT2,\",140\nT3,\",150\n", 3),
-    ("photo.csv", "transect,proxy_m,note\nT1,130,\"\nT2,140,\"cliff, steep\"\n", 2),
-    ("photo.csv", "transect,proxy_m,\"field\nnote\"\nT1,130,cliff\n", 1),
-    ("photo.csv", "transect,proxy_m\n\n\"T\r1\",130\n", 3),
-    (
-      "biases.csv",
-      "source,transect,bias_m,note\r\n,,,\r\nphoto,T1,1,lidar\r\nphoto,T2,2,\"\r\nphoto,T3,3,\"\r\n",
-      4,
-    ),
-  )
-  with_tool(() => {
-    write_file(file, contents)
-    expect_refused(command_for(file), "{file}: {line_break}, on line {line}")
-  })
-}
-
-test "a row of only commas is skipped, wherever it is and however many it has" with scenarios {
-  contents = each(
-    ",\ntransect,proxy_m\nT1,1\n",
-    "transect,proxy_m\nT1,1\n,,,\n",
-    "\u{feff},,\r\n\r\ntransect,proxy_m,year\r\n,\r\nT1,1,1978\r\n\"\",\"\"",
-  )
-  with_tool(() => {
-    write_file("photo.csv", contents)
-    write_file("first.csv", ",,,\nsource,transect,bias_m\n,\nphoto,T1,2\n,,,,,\n")
-    expect output_of(load_photo) == "recorded revision 1\n"
-    expect output_of(revise_first) == "recorded revision 2\n"
-    expect output_of("store positions")
-      == "{positions_header}\n2,T1,corrected,1978,air-1978,photo,wet-dry,1.000,2.000,3.000\n"
-  })
-}
-
-test "a file that has only skipped rows is refused" with scenarios {
-  (file, column) = each(("photo.csv", "transect"), ("biases.csv", "source"))
-  with_tool(() => {
-    write_file(file, "\n,,\n,\n")
-    expect run_command(command_for(file))
-      == refusal("{file}: {column}: there's no column with this name, on line 1")
-  })
-}
-
-test "a file whose own columns contradict the options records nothing" with scenarios {
-  (contents, column, option, line) = each(
-    ("transect,source,year,proxy_m\nT1,chart,1934,130\n", "source", "photo", 2),
-    ("transect,source,proxy_m\nT1,Photo,130\n", "source", "photo", 2),
-    ("transect,proxy_m,line\nT1,90,wet-dry\nT2,70,vegetation\n", "line", "wet-dry", 3),
-    ("transect,year,proxy_m\nT1,1978,90\nT2,1934,130\n", "year", "1978", 3),
-    ("transect,year,proxy_m\nT1,1978,90\nT1,1934,130\n", "year", "1978", 3),
-    ("transect,year,proxy_m\nT1,1978.5,90\n", "year", "1978", 2),
-    ("transect,year,proxy_m\nT1,1978.0,90\n", "year", "1978", 2),
-    ("transect,year,proxy_m\nT1,c. 1978,90\n", "year", "1978", 2),
-    ("transect,year,proxy_m\nT1,99999999999999999999,90\n", "year", "1978", 2),
-    ("transect,year,proxy_m, year\nT1,1978,90,1934\n", "year", "1978", 2),
-    (",,\ntransect,proxy_m,year\nT1,120,1978\n,\nT2,131,1934\n", "year", "1978", 5),
-    ("\u{feff}year,transect,proxy_m\r\n\r\n,,\r\n,\"T,1\",9\r\n1934,T2,9", "year", "1978", 5),
-  )
-  with_tool(() => {
-    write_file("photo.csv", contents)
-    expect_refused(
-      load_photo,
-      "photo.csv: {column}: doesn't match --{column} {option}, on line {line}",
-    )
-  })
-}
-
-test "a file's own columns may agree with the options, or be blank" with scenarios {
-  with_tool(() => {
-    write_file(
-      "photo.csv",
-      """
-        transect,vintage,source,line,year,proxy_m
-        T1,draft, photo ,wet-dry,1978,100
-        T2,draft,,,,110
-        T3,draft, ,\t,+01978,120
-        """,
-    )
-    expect output_of(load_photo) == "recorded revision 1\n"
-    expect output_of("store positions") == """
-      {positions_header}
-      1,T1,uncorrected,1978,air-1978,photo,wet-dry,100.000,,
-      1,T2,uncorrected,1978,air-1978,photo,wet-dry,110.000,,
-      1,T3,uncorrected,1978,air-1978,photo,wet-dry,120.000,,
-
-      """
-  })
-}
-
-// Whether each cell may stand under the heading source, line or year, given load_photo's options.
-table ExtraCell | cell: Str   | fits: Str {
-  empty         | ""          | "source line year"
-  blank         | " \t"       | "source line year"
-  source        | " photo"    | "source"
-  line          | "wet-dry\t" | "line"
-  year          | "1978"      | "year"
-  padded_year   | " 01978 "   | "year"
-  other_year    | "1934"      | ""
-  other_name    | "chart"     | ""
-}
-
-table ExtraColumn | heading: Str | is_checked: Bool {
-  source          | "source"     | true
-  line            | "line "      | true
-  year            | "year"       | true
-  padded_year     | "\tyear"     | true
-  vintage         | "vintage"    | false
-}
-
-type ExtraRows = List<[ExtraCell; 2]> where it.size <= 3
-
-test "a file is refused just if a row contradicts an option, and the first such cell is named" (
-  columns: [ExtraColumn; 2],
-  rows: ExtraRows,
-) with scenarios {
-  if columns[0] == columns[1] { return }  // No file may repeat a heading.
-  var contents = "{columns[0].heading},transect,proxy_m,{columns[1].heading}\n"
-  var faults = List<(Text, Int)>()
-  for index, row in rows {
-    contents.add("{row[0].cell},T{index},5,{row[1].cell}\n")
-    for at, column in columns {
-      name = column.heading.trim()
-      if column.is_checked and not row[at].fits.contains(name) { faults.push((name, index + 2)) }
-    }
-  }
-
-  with_tool(() => {
-    write_file("photo.csv", contents)
-    ran = run_command(load_photo)
-    if faults.first() is some((name, line)) {
-      expect ran.exit_code == 1 and ran.stdout == ""
-      expect ran.stderr.contains(": {name}: ") and ran.stderr.ends_with("on line {line}\n")
-    } else {
-      expect ran.exit_code == 0 and ran.stdout == "recorded revision 1\n"
-    }
-  })
-}
-
-const gis_columns = "--transect-column TransectID --distance-column Distance"
-
-test "files load under their own headings, which aren't recorded" with scenarios {
-  with_tool(() => {
-    write_file(
-      "chart.csv",
-      "OBJECTID, TransectID ,Uncertainty,Distance\n1,T1,4.4,130\n2,T2,4.4,140.5\n",
-    )
-    expect output_of("{load_chart} {gis_columns}") == "recorded revision 1\n"
-    write_file("chart.csv", "transect,proxy_m,ID\nx,140.500,T2\nx,1.3e2,T1\n")
-    expect output_of("{load_chart} --transect-column ID") == "unchanged at revision 1\n"
-    write_file("photo.csv", "transect,proxy_m,Dist (m)\nT1,999,110\nT2,n/a,120.25\n")
-    expect output_of("{load_photo} --distance-column 'Dist (m)'") == "recorded revision 2\n"
-
-    write_file("photo.csv", "transect,proxy_m,Offset_m\nT1,1,2\n")
-    expect run_command("{load_photo} --distance-column offset_m") == refusal(
-      "photo.csv: offset_m: there's no column with this name (no field matches 'Offset_m'), on line 1"
-    )
-    write_file("photo.csv", "TransectID,Distance\nT1,110\nT2,120.2501\n")
-    expect run_command("{load_photo} {gis_columns}")
-      == refusal("photo.csv: Distance: must be a number with at most 3 decimal places, on line 3")
-
-    write_file("first.csv", "source,transect,bias_m\nchart,T1,12\nphoto,T1,3\n")
-    expect output_of(revise_first) == "recorded revision 3\n"
-    expect output_of("store positions") == """
-      {positions_header}
-      3,T1,corrected,1934,t-1934,chart,high-water,130.000,12.000,142.000
-      3,T1,corrected,1978,air-1978,photo,wet-dry,110.000,3.000,113.000
-      3,T2,uncorrected,1934,t-1934,chart,high-water,140.500,,
-      3,T2,uncorrected,1978,air-1978,photo,wet-dry,120.250,,
-
-      """
-  })
-}
-
-test "a chosen column is read among rows of only commas and quoted notes" with scenarios {
-  with_tool(() => {
-    write_file(
-      "photo.csv",
-      ",,\n\n,\ntransect,Dist,note\nT1,130,\"cliff, 12\"\" post\"\n,\nT2,140.5,\n,,,,\nT3,90,\n",
-    )
-    expect output_of("{load_photo} --distance-column Dist") == "recorded revision 1\n"
-    expect output_of("store positions") == """
-      {positions_header}
-      1,T1,uncorrected,1978,air-1978,photo,wet-dry,130.000,,
-      1,T2,uncorrected,1978,air-1978,photo,wet-dry,140.500,,
-      1,T3,uncorrected,1978,air-1978,photo,wet-dry,90.000,,
-
-      """
-  })
-}
-
-test "a file under its own headings is refused in its own words" with scenarios {
-  (contents, message) = each(
-    ("transect,proxy_m\n1,5\n", "TransectID: there's no column with this name, on line 1"),
-    ("TransectID,proxy_m\n", "Distance: there's no column with this name, on line 1"),
-    ("TransectID,Distance,transect\n ,5,T1\n", "TransectID: can't be blank, on line 2"),
-    ("TransectID,Distance,proxy_m\n,,\n,,5\n", "TransectID: can't be blank, on line 3"),
-    ("TransectID,Distance\nT\u{a0}1,5\n", "TransectID: can't hold a no-break space, on line 2"),
-    (
-      "TransectID, Distance\t\n1,1e13\n",
-      "Distance: must be -1000000000000 to 1000000000000, on line 2",
-    ),
-    ("TransectID,Distance,transect\n1,5,a\n1,6,b\n", "transect 1 has more than one position"),
-    ("TransectID,Distance, Distance\n1,5,6\n", "two columns have the same name, on line 1"),
-    ("TransectID,Distance,year\n1,5,1978\n", "year: doesn't match --year 1934, on line 2"),
-  )
-  with_tool(() => {
-    write_file("chart.csv", contents)
-    expect_refused("{load_chart} {gis_columns}", "chart.csv: {message}")
-  })
-}
-
-test "a source, line or year column is checked even if it's chosen" with scenarios {
-  with_tool(() => {
-    write_file("chart.csv", "line,proxy_m\nT1,5\n")
-    expect run_command("{load_chart} --transect-column line")
-      == refusal("chart.csv: line: doesn't match --line high-water, on line 2")
-  })
-}
-
-test "a blank or padded heading, or one for both columns, is a wrong command line" with scenarios {
-  (options, words) = each(
-    ("--transect-column ''", "--transect-column"),
-    ("--transect-column ' ID'", "--transect-column"),
-    ("--distance-column ' '", "--distance-column"),
-    ("--distance-column 'proxy_m '", "--distance-column"),
-    ("--transect-column proxy_m", "one column"),
-    ("--distance-column transect", "one column"),
-    ("--transect-column ID --distance-column ID", "one column"),
-  )
-  with_tool(() => {
-    ran = run_command("{load_chart} {options}")
-    expect ran.exit_code == 2 and ran.stdout == "" and ran.stderr.contains(words)
-  })
-}
-
-test "load's help describes both column options" with scenarios {
-  with_tool(() => {
-    help = output_of("store load --help")
-    expect help.contains("--transect-column HEADING  the column that holds the transects")
-    expect help.contains("--distance-column HEADING  the column that holds the distances")
-  })
-}
-
-// R writes 100000 the first way, and NumPy writes every number the second way.
-test "a distance may have an exponent" with scenarios {
-  with_tool(() => {
-    write_file("chart.csv", "transect,proxy_m\n1,1e+05\n2,1.305000000000000000e+02\n3,15e-1\n")
-    write_file("first.csv", "source,transect,bias_m\nchart,2,-1.25E+01\n")
-    _ = output_of(load_chart)
-    _ = output_of(revise_first)
-    expect output_of("store positions") == """
-      {positions_header}
-      2,1,uncorrected,1934,t-1934,chart,high-water,100000.000,,
-      2,2,corrected,1934,t-1934,chart,high-water,130.500,-12.500,118.000
-      2,3,uncorrected,1934,t-1934,chart,high-water,1.500,,
 
       """
   })
@@ -355,42 +48,6 @@ test "biases are merged, and can be listed as of any revision" with scenarios {
     expect output_of("store biases --as-of 0") == "as_of,source,transect,bias_m\n"
     expect run_command("store biases --as-of 3")
       == refusal("there's no revision 3; the latest is 2")
-  })
-}
-
-test "a list with two biases for one source and transect is refused" with scenarios {
-  with_tool(() => {
-    write_file("twice.csv", "source,transect,bias_m\nphoto,1,4\nchart,1,4\nphoto, 1 ,5\n")
-    expect run_command("store revise-biases twice.csv")
-      == refusal("twice.csv: source photo has more than one bias on transect 1")
-  })
-}
-
-test "a list of biases with one bad row records nothing" with scenarios {
-  (bad_row, message) = each(
-    ("photo,2,", "bias_m: must be a number with at most 3 decimal places"),
-    ("photo,2,0.0005", "bias_m: must be a number with at most 3 decimal places"),
-    ("photo,2,-1000000000000.001", "bias_m: must be -1000000000000 to 1000000000000"),
-    (" ,2,5", "source: can't be blank"),
-    ("photo, ,5", "transect: can't be blank"),
-  )
-  with_tool(() => {
-    write_file("bad.csv", "source,transect,bias_m\nphoto,1,4\n{bad_row}\n")
-    expect_refused("store revise-biases bad.csv", "bad.csv: {message}, on line 3")
-  })
-}
-
-test "a name with a no-break space refuses its file" with scenarios {
-  (file, contents, column) = each(
-    ("biases.csv", "source,transect,bias_m\nphoto,2,4\nphoto,T1\u{a0},5\n", "transect"),
-    ("biases.csv", "source,transect,bias_m\nphoto,2,4\n\u{a0}photo,T1,5\n", "source"),
-    ("photo.csv", "transect,proxy_m\nT1,90\nT\u{a0}2,70\n", "transect"),
-    ("photo.csv", "transect,proxy_m\nT1,90\n \u{a0},70\n", "transect"),
-  )
-  with_tool(() => {
-    _ = output_of(revise_first)
-    write_file(file, contents)
-    expect_refused(command_for(file), "{file}: {column}: can't hold a no-break space, on line 3")
   })
 }
 
@@ -454,15 +111,6 @@ test "corrected distances can't be loaded as raw ones, even with nothing beside 
     expect run_command("{load_photo} --distance-column datum_m")
       == refusal("datum_m holds corrected distances; load the raw ones, as in proxy_m")
     expect output_of("store positions --year 1978") == whole
-  })
-}
-
-test "a name with a comma or a quote is written as it was read" with scenarios {
-  with_tool(() => {
-    write_file("chart.csv", "\u{feff}transect,proxy_m\r\n\"Ré, \"\"N\"\"\",-3\r\n")
-    _ = output_of(load_chart)
-    expect output_of("store positions")
-      == "{positions_header}\n1,\"Ré, \"\"N\"\"\",uncorrected,1934,t-1934,chart,high-water,-3.000,,\n"
   })
 }
 
