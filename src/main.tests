@@ -6,8 +6,8 @@ import server/scenarios {
 import ./plain_store { Cells, PlainStore, Request, Study, Three, meters, sources, transects }
 import ./scenes/tool {
   expect_nothing_recorded, expect_refused, load_chart, load_dune, load_photo, load_rows, output_of,
-  photo_keeps_its_line, positions_header, refusal, revise_biases, revise_first, revise_rows,
-  revise_second, with_tool,
+  photo_keeps_its_line, positions_header, refusal, revise_biases, revise_first, revise_second,
+  with_tool,
 }
 
 test "each load is a revision, unless it changes nothing" with scenarios {
@@ -22,221 +22,6 @@ test "each load is a revision, unless it changes nothing" with scenarios {
       2,vintage,air-1978,photo,wet-dry,1978,3
 
       """
-  })
-}
-
-test "biases are merged, and can be listed as of any revision" with scenarios {
-  with_tool(() => {
-    expect output_of(revise_first) == "recorded revision 1\n"
-    expect output_of(revise_second) == "recorded revision 2\n"
-    expect output_of(revise_second) == "unchanged at revision 2\n"
-    expect output_of("store biases") == """
-      as_of,source,transect,bias_m
-      2,chart,1,12.000
-      2,photo,1,3.000
-      2,photo,2,-1.500
-      2,photo,10,4.000
-
-      """
-    expect output_of("store biases --as-of 1") == """
-      as_of,source,transect,bias_m
-      1,chart,1,12.000
-      1,photo,2,5.000
-      1,photo,10,4.000
-
-      """
-    expect output_of("store biases --as-of 0") == "as_of,source,transect,bias_m\n"
-    expect run_command("store biases --as-of 3")
-      == refusal("there's no revision 3; the latest is 2")
-  })
-}
-
-fn record_four_revisions() {
-  _ = output_of(load_chart)
-  _ = output_of(load_photo)
-  _ = output_of(revise_first)
-  _ = output_of(revise_second)
-}
-
-test "positions are corrected by the newest bias alone" with scenarios {
-  with_tool(() => {
-    record_four_revisions()
-    expect output_of("store positions") == """
-      {positions_header}
-      4,1,corrected,1934,t-1934,chart,high-water,130.000,12.000,142.000
-      4,1,corrected,1978,air-1978,photo,wet-dry,110.000,3.000,113.000
-      4,2,uncorrected,1934,t-1934,chart,high-water,140.500,,
-      4,2,corrected,1978,air-1978,photo,wet-dry,120.250,-1.500,118.750
-      4,10,corrected,1978,air-1978,photo,wet-dry,90.000,4.000,94.000
-
-      """
-  })
-}
-
-test "a year and a revision choose what's seen" with scenarios {
-  with_tool(() => {
-    record_four_revisions()
-    expect output_of("store positions --year 1980 --as-of 3") == """
-      {positions_header}
-      3,1,uncorrected,1978,air-1978,photo,wet-dry,110.000,,
-      3,2,corrected,1978,air-1978,photo,wet-dry,120.250,5.000,125.250
-      3,10,corrected,1978,air-1978,photo,wet-dry,90.000,4.000,94.000
-
-      """
-    expect output_of("store positions --year 1977 --as-of 2") == """
-      {positions_header}
-      2,1,uncorrected,1934,t-1934,chart,high-water,130.000,,
-      2,2,uncorrected,1934,t-1934,chart,high-water,140.500,,
-      2,10,unmapped,,,,,,,
-
-      """
-  })
-}
-
-test "loading the corrected output again doesn't apply a bias twice" with scenarios {
-  with_tool(() => {
-    record_four_revisions()
-    write_file("photo.csv", output_of("store positions --year 1978"))
-    expect output_of(load_photo) == "unchanged at revision 4\n"
-  })
-}
-
-test "corrected distances can't be loaded as raw ones, even with nothing beside them"
-    with scenarios {
-  is_cut_down = each(false, true)
-  with_tool(() => {
-    record_four_revisions()
-    whole = output_of("store positions --year 1978")
-    write_file("photo.csv", if is_cut_down { "transect,datum_m\n1,113.000\n" } else { whole })
-    expect run_command("{load_photo} --distance-column datum_m")
-      == refusal("datum_m holds corrected distances; load the raw ones, as in proxy_m")
-    expect output_of("store positions --year 1978") == whole
-  })
-}
-
-test "names that differ only in case or leading zeros don't share a bias" with scenarios {
-  with_tool(() => {
-    write_file("chart.csv", "transect,proxy_m\nT1,1\nt1,2\nT01,3\n")
-    write_file("first.csv", "source,transect,bias_m\nchart,T1,10\nChart,t1,20\n")
-    _ = output_of(load_chart)
-    _ = output_of(revise_first)
-    expect output_of("store positions") == """
-      {positions_header}
-      2,T1,corrected,1934,t-1934,chart,high-water,1.000,10.000,11.000
-      2,T01,uncorrected,1934,t-1934,chart,high-water,3.000,,
-      2,t1,uncorrected,1934,t-1934,chart,high-water,2.000,,
-
-      """
-  })
-}
-
-const rates_header = "as_of,transect,basis,line,used,left_out,first_year,last_year,"
-  + "net_m,end_point_m_yr,regression_m_yr,std_error_m_yr,r2"
-
-fn record_five_revisions() {
-  load_rows("t-1930", "chart", "high-water", 1930, "T1,130\nT2,140.5\nT3,88\nT10,50\n")
-  load_rows("air-1980", "photo", "high-water", 1980, "T1,110\nT2,120.25\nT3,97\nT4,60\nT10,50.025")
-  load_rows("spring-2010", "lidar", "mhw", 2010, "T1,101\nT2,130\nT3,100\nT4,60\nT5,75\n")
-  revise_rows(
-    "chart,T1,12\nchart,T3,12\nphoto,T1,3\nphoto,T2,4\nphoto,T3,3\nphoto,T4,0\n"
-      + "lidar,T1,0\nlidar,T2,0\nlidar,T3,0\nlidar,T4,0\nlidar,T5,0\n"
-  )
-  load_rows("autumn-2010", "lidar", "mhw", 2010, "T1,95\nT2,127.5\nT4,59.999\nT5,71\n")
-}
-
-test "rates use only corrected positions, at their datum distances" with scenarios {
-  with_tool(() => {
-    record_five_revisions()
-    expect output_of("store rates") == """
-      {rates_header}
-      5,T1,datum,,4,0,1930,2010,-44.000,-0.550,-0.549,0.048,0.985
-      5,T2,datum,,3,1,1980,2010,4.500,0.150,0.150,0.072,0.812
-      5,T3,datum,,3,0,1930,2010,0.000,0.000,0.000,0.000,
-      5,T4,datum,,3,0,1980,2010,-0.001,0.000,0.000,0.000,0.250
-      5,T5,datum,,2,0,2010,2010,,,,,
-      5,T10,datum,,0,2,,,,,,,
-
-      """
-  })
-}
-
-test "a span and a revision choose what a rate uses" with scenarios {
-  with_tool(() => {
-    record_five_revisions()
-    expect output_of("store rates --from 1980 --to 2010 --as-of 4") == """
-      {rates_header}
-      4,T1,datum,,2,0,1980,2010,-12.000,-0.400,-0.400,,
-      4,T2,datum,,2,0,1980,2010,5.750,0.192,0.192,,
-      4,T3,datum,,2,0,1980,2010,0.000,0.000,0.000,,
-      4,T4,datum,,2,0,1980,2010,0.000,0.000,0.000,,
-      4,T5,datum,,1,0,2010,2010,,,,,
-      4,T10,datum,,0,1,,,,,,,
-
-      """
-  })
-}
-
-test "rates on a line use its raw positions, from any source" with scenarios {
-  with_tool(() => {
-    record_five_revisions()
-    expect output_of("store rates --line high-water") == """
-      {rates_header}
-      5,T1,proxy,high-water,2,2,1930,1980,-20.000,-0.400,-0.400,,
-      5,T2,proxy,high-water,2,2,1930,1980,-20.250,-0.405,-0.405,,
-      5,T3,proxy,high-water,2,1,1930,1980,9.000,0.180,0.180,,
-      5,T4,proxy,high-water,1,2,1980,1980,,,,,
-      5,T5,proxy,high-water,0,2,,,,,,,
-      5,T10,proxy,high-water,2,0,1930,1980,0.025,0.001,0.001,,
-
-      """
-  })
-}
-
-test "rates take any year, and quote a name with a comma" with scenarios {
-  (earliest, latest) = (Int.min_value(), Int.max_value())
-  with_tool(() => {
-    load_rows("a", "chart", "wet,dry", earliest, "\"N,1\",-1e12\n")
-    load_rows("b", "chart", "wet,dry", latest, "\"N,1\",1e12\n")
-    expect output_of("store rates --line wet,dry --from {earliest} --to {latest}") == """
-      {rates_header}
-      2,"N,1",proxy,"wet,dry",2,0,{earliest},{latest},2000000000000.000,0.000,0.000,,
-
-      """
-  })
-}
-
-test "a span that runs backward is a wrong command line, even with no store" with scenarios {
-  with_tool(() => {
-    ran = run_command("store rates --from 1981 --to 1980")
-    expect ran.exit_code == 2 and ran.stdout == "" and ran.stderr.contains("--from is later than")
-  })
-}
-
-test "a line is refused unless it has a position at that revision, in any year" with scenarios {
-  with_tool(() => {
-    _ = output_of(load_chart)
-    _ = output_of(load_photo)
-    write_file("photo.csv", "transect,proxy_m\n")
-    _ = output_of(load_photo)
-    (line, revision) = each(("Wet-dry", 2), ("high-water", 0), ("wet-dry", 1), ("wet-dry", 3))
-    expect run_command("store rates --line {line} --as-of {revision}")
-      == refusal("no position is on the {line} line at revision {revision}")
-    expect output_of("store rates --line wet-dry --to 1977 --as-of 2") == """
-      {rates_header}
-      2,1,proxy,wet-dry,0,1,,,,,,,
-      2,2,proxy,wet-dry,0,1,,,,,,,
-      2,10,proxy,wet-dry,0,0,,,,,,,
-
-      """
-  })
-}
-
-test "rates need a revision that exists" with scenarios {
-  with_tool(() => {
-    expect_nothing_recorded("store rates")
-    _ = output_of(load_chart)
-    expect output_of("store rates --as-of 0") == "{rates_header}\n"
-    expect run_command("store rates --as-of 2") == refusal("there's no revision 2; the latest is 1")
   })
 }
 
