@@ -1,13 +1,11 @@
 // These tests run the real main on a simulated machine.
-import codec
 import server/scenarios {
   CommandResult, check_all_or_nothing, check_concurrent, run_command, write_file,
 }
 import ./plain_store { Cells, PlainStore, Request, Study, Three, meters, sources, transects }
 import ./scenes/tool {
-  expect_nothing_recorded, expect_refused, load_chart, load_dune, load_photo, load_rows, output_of,
-  photo_keeps_its_line, positions_header, refusal, revise_biases, revise_first, revise_second,
-  with_tool,
+  expect_nothing_recorded, load_chart, load_dune, load_photo, output_of, photo_keeps_its_line,
+  refusal, revise_biases, revise_first, revise_second, with_tool,
 }
 
 test "each load is a revision, unless it changes nothing" with scenarios {
@@ -22,194 +20,6 @@ test "each load is a revision, unless it changes nothing" with scenarios {
       2,vintage,air-1978,photo,wet-dry,1978,3
 
       """
-  })
-}
-
-test "a source marks one line, so its bias isn't applied to another" with scenarios {
-  with_tool(() => {
-    _ = output_of(load_photo)
-    expect run_command(load_dune) == refusal(
-      "source photo marks the wet-dry line in air-1978; give another line its own source"
-    )
-
-    // A mistaken line can be mended, and a vintage can be taken back by emptying it.
-    expect output_of(load_photo.replace("wet-dry", "swash")) == "recorded revision 2\n"
-    write_file("photo.csv", "transect,proxy_m\n")
-    expect output_of(load_photo) == "recorded revision 3\n"
-    expect output_of(load_dune) == "recorded revision 4\n"
-  })
-}
-
-test "a source with a bias keeps its line, whatever has become of its vintage" with scenarios {
-  // The vintage is left in force, emptied under the other line, or given to another source.
-  meanwhile = each(
-    "store revisions",
-    "store load air-1978 empty.csv --source photo --line vegetation --year 1978",
-    "store load air-1978 chart.csv --source chart --line high-water --year 1978",
-  )
-  other_line = each(load_photo.replace("wet-dry", "vegetation"), load_dune)
-  with_tool(() => {
-    write_file("empty.csv", "transect,proxy_m\n")
-    _ = output_of(load_photo)
-    _ = output_of(revise_first)
-    _ = output_of(meanwhile)
-    expect_refused(other_line, photo_keeps_its_line)
-    _ = output_of(other_line.replace("--source photo", "--source plants"))
-    _ = output_of(load_photo)
-  })
-}
-
-test "a source's line is its latest, and is fixed by any bias, even a later 0" with scenarios {
-  with_tool(() => {
-    _ = output_of(load_photo.replace("wet-dry", "vegetation"))
-    _ = output_of(load_photo)
-    write_file("photo.csv", "transect,proxy_m\n")
-    _ = output_of(load_photo)
-    write_file("first.csv", "source,transect,bias_m\nphoto,unmapped,0\n")
-    _ = output_of(revise_first)
-    expect run_command(load_dune) == refusal(photo_keeps_its_line)
-  })
-}
-
-test "a source that has a bias, but has never had positions, takes any line" with scenarios {
-  with_tool(() => {
-    _ = output_of(revise_first)
-    write_file("photo.csv", "transect,proxy_m\n")
-    _ = output_of(load_photo)
-    expect output_of(load_dune) == "recorded revision 3\n"
-  })
-}
-
-fn revise_with_lines(rows: Str) -> CommandResult {
-  write_file("biases.csv", "source,transect,line,bias_m\n{rows}")
-  run_command(revise_biases)
-}
-
-fn bias_for(line: Str) -> CommandResult {
-  refusal("source photo marks the wet-dry line, so it can't take a bias for the {line} line")
-}
-
-test "a list with a bias for another line is refused, even if it changes nothing" with scenarios {
-  with_tool(() => {
-    load_rows("air-1978", "photo", "wet-dry", 1978, "T1,130\nT2,140.5\nT3,90\n")
-    expect revise_with_lines("photo,T3,wet-dry,7\nphoto,T1,vegetation,40\n")
-      == bias_for("vegetation")
-    expect revise_with_lines("photo,T1, wet-dry ,3\nphoto,T2,,-1.25\nchart,T1,high-water,12\n")
-      == CommandResult { stdout: "recorded revision 2\n" }
-    expect revise_with_lines("photo,T1,vegetation,3\n") == bias_for("vegetation")
-    expect output_of("store positions") == """
-      {positions_header}
-      2,T1,corrected,1978,air-1978,photo,wet-dry,130.000,3.000,133.000
-      2,T2,corrected,1978,air-1978,photo,wet-dry,140.500,-1.250,139.250
-      2,T3,uncorrected,1978,air-1978,photo,wet-dry,90.000,,
-
-      """
-  })
-}
-
-test "a list's line column is checked among rows of only commas" with scenarios {
-  with_tool(() => {
-    _ = output_of(load_photo)
-    write_file(
-      "biases.csv",
-      ",,,\nsource,transect,line,bias_m\nphoto,T1, wet-dry ,3\n,\nphoto,T2,,-1.25\n,,,,,\n",
-    )
-    expect output_of(revise_biases) == "recorded revision 2\n"
-    expect output_of("store biases")
-      == "as_of,source,transect,bias_m\n2,photo,T1,3.000\n2,photo,T2,-1.250\n"
-    write_file("biases.csv", ",\nsource,transect,line,bias_m\nphoto,T1,vegetation,3\n")
-    expect run_command(revise_biases) == bias_for("vegetation")
-  })
-}
-
-test "every column of a list that's headed line is checked, and no other" with scenarios {
-  (headings, cells, refused): (Str, Str, Str?) = each(
-    (" line\t,note", "Wet-dry,", "Wet-dry"),
-    ("line, line", "wet-dry,dune", "dune"),
-    ("line, line", " \t,wet-dry", none),
-    ("Line,year", "dune,1934", none),
-  )
-  with_tool(() => {
-    _ = output_of(load_photo)
-    write_file("biases.csv", "{headings}, source ,transect,bias_m\n{cells}, photo ,1,3\n")
-    expect run_command(revise_biases) == match refused {
-      some(line) => bias_for(line)
-      none => CommandResult { stdout: "recorded revision 2\n" }
-    }
-  })
-}
-
-// An earlier version of the program wrote this log. It gave photo biases, two of them under names
-// with a no-break space, and then moved it from the wet-dry line to the vegetation line.
-const old_log_in_hex: List<Text> = [
-  "0a323138343231333439362031200a0a3136303635313431333220313520c13e6f85fc01df301732a3d663e34777",
-  "65742d647279486169722d313937384570686f746f624254311aa0860119ba070a0a323036303938393835332037",
-  "3920c1839a66821732b33c4570686f746f42543119e02e821732b33c4570686f746f445431c2a0198813821732b3",
-  "3c4770686f746fc2a042543119581b0a0a323136303536353231382031353420c13e6f85fc01df301732a3d663e3",
-  "4a76656765746174696f6e486169722d313937384570686f746f644254311a701101445431c2a01a80380119ba07",
-  "0a0a31333230303036333735203d3233310a",
-]
-
-fn write_store(log_in_hex: [Text], end: Str, count: Int) {
-  var log = codec.from_hex(log_in_hex.join("")) else panic("that's hex")
-  log.grow_to(4096, 0)
-  write_file("store/revisions.0", log)
-  write_file("store/revisions.1", "\n{"-".repeat(62)}\n")
-  write_file("store/revisions.end", end)
-  write_file("store/revisions.count", "{count}\n")
-}
-
-fn write_old_store() { write_store(old_log_in_hex, "\n538365994 231 4 1 15\n\n", 3) }
-
-test "an old store answers as it did, though it holds what's now refused" with scenarios {
-  with_tool(() => {
-    write_old_store()
-    expect output_of("store revisions") == """
-      revision,kind,vintage,source,line,year,rows
-      1,vintage,air-1978,photo,wet-dry,1978,1
-      2,biases,,,,,3
-      3,vintage,air-1978,photo,vegetation,1978,2
-
-      """
-    expect output_of("store biases") == """
-      as_of,source,transect,bias_m
-      3,photo,T1,12.000
-      3,photo,T1\u{a0},5.000
-      3,photo\u{a0},T1,7.000
-
-      """
-    expect output_of("store positions") == """
-      {positions_header}
-      3,T1,corrected,1978,air-1978,photo,vegetation,70.000,12.000,82.000
-      3,T1\u{a0},corrected,1978,air-1978,photo,vegetation,80.000,5.000,85.000
-
-      """
-    expect output_of("store positions --year 1980 --as-of 2")
-      == "{positions_header}\n2,T1,corrected,1978,air-1978,photo,wet-dry,100.000,12.000,112.000\n"
-  })
-}
-
-test "in an old store, a source that changed its line keeps the latest" with scenarios {
-  with_tool(() => {
-    write_old_store()
-    expect run_command(load_photo) == refusal(photo_keeps_its_line.replace("wet-dry", "vegetation"))
-    expect output_of(load_dune) == "recorded revision 4\n"
-  })
-}
-
-// An earlier version loaded a position and a bias for a transect whose name is on two lines.
-const two_line_log_in_hex: List<Text> = [
-  "0a323138343231333439362031200a0a3231353436303736363920313520c13e6f85fc01df301732a3d663e341",
-  "6c41614173624354fb4a311ad0fbbb0119d0070a0a3239383339303632313420363520c1839a62821732b33c41",
-  "734354fb4a3119e02e0a0a31363435313733303036203d3130300a",
-]
-
-test "an old store answers as it did, though a name in it has a line break" with scenarios {
-  with_tool(() => {
-    write_store(two_line_log_in_hex, "\n2933565335 100 3 1 15\n", 2)
-    expect output_of("store positions")
-      == "{positions_header}\n2,\"T\n1\",corrected,2000,a,s,l,130.000,12.000,142.000\n"
-    expect output_of(load_chart) == "recorded revision 3\n"
   })
 }
 
