@@ -1,13 +1,13 @@
 import model/observations
-import model/records { ProxyMeters, Vintage }
-import model/snapshot { Snapshot }
+import model/records { ProxyMeters }
+import model/samples { biases, snapshot_after, vintage }
 
 // Corrects a photo's position on transect 1, in a store whose only bias has this key.
 fn datum_of(proxy: ProxyMeters, key: BiasKey, bias: BiasMeters) -> Text? {
-  var state = Snapshot.empty()
-  positions: Map<records.Name, ProxyMeters> = Map.of_pairs([("1", proxy)])
-  state.apply(:vintage(Vintage { name: "a", source: "photo", line: "wet", year: 1978, positions }))
-  state.apply(:biases(Map.of_pairs([(key, bias)])))
+  state = snapshot_after([
+    vintage("a", "photo", 1978, [("1", proxy)]),
+    biases([(key.source, key.transect, bias)]),
+  ])
   correct(observations.all_in(state)[0], state.biases).correction?.datum_text()
 }
 

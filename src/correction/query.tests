@@ -1,20 +1,11 @@
-import model/records { BiasKey, Name, ProxyMeters, Vintage }
-
-fn map_shore(edit state: Snapshot, source: Name, year: Year, rows: [(Name, ProxyMeters)]) {
-  state.apply(:vintage(Vintage {
-    name: source,
-    source,
-    line: "wet",
-    year,
-    positions: Map.of_pairs(rows),
-  }))
-}
+import model/samples { biases, snapshot_after, vintage }
 
 fn answer(year: Year?) -> List<Text> {
-  var state = Snapshot.empty()
-  map_shore(edit state, "chart", 1934, [("1", 30)])
-  map_shore(edit state, "photo", 1978, [("1", 10), ("2", 20)])
-  state.apply(:biases(Map.of_pairs([(BiasKey { source: "photo", transect: "1" }, 5)])))
+  state = snapshot_after([
+    vintage("chart", "chart", 1934, [("1", 30)]),
+    vintage("photo", "photo", 1978, [("1", 10), ("2", 20)]),
+    biases([("photo", "1", 5)]),
+  ])
   positions(state, year).map((transect, found) => {
     datums = found.map(position => position.correction?.datum_text() else "raw")
     "{transect}: {datums.join(" ")}"

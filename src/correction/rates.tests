@@ -1,20 +1,13 @@
-import model/records { BiasKey, ProxyMeters, Vintage }
-
-fn map_shore(edit state: Snapshot, source: Name, line: Name, year: Year, proxy: ProxyMeters) {
-  positions: Map<Name, ProxyMeters> = Map.of_pairs([("1", proxy)])
-  state.apply(:vintage(Vintage { name: source, source, line, year, positions }))
-}
+import model/samples { biases, snapshot_after, vintage }
 
 // The vintages are out of order, and the chart has no bias.
 fn rate(from: Year?, to: Year?, basis: Basis) -> Text {
-  var state = Snapshot.empty()
-  map_shore(edit state, "lidar", "mhw", 2010, 100)
-  map_shore(edit state, "chart", "wet", 1930, 130)
-  map_shore(edit state, "photo", "wet", 1980, 110)
-  state.apply(:biases(Map.of_pairs([
-    (BiasKey { source: "photo", transect: "1" }, 3),
-    (BiasKey { source: "lidar", transect: "1" }, 0),
-  ])))
+  state = snapshot_after([
+    vintage("lidar", "lidar", 2010, [("1", 100)], line: "mhw"),
+    vintage("chart", "chart", 1930, [("1", 130)], line: "wet"),
+    vintage("photo", "photo", 1980, [("1", 110)], line: "wet"),
+    biases([("photo", "1", 3), ("lidar", "1", 0)]),
+  ])
   found = by_transect(state, Scope { from, to, basis })["1"]
   years = [found.first_year, found.last_year].filter_map(year => year)
   "{found.used} of {found.used + found.left_out} {years} {found.trend?.net.text() else "-"}"

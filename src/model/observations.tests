@@ -1,13 +1,13 @@
-import ./samples { vintage }
+import ./samples { snapshot_after, vintage }
 
 // The vintages are out of order, and two share a year.
 fn mapped() -> Snapshot {
-  var snapshot = Snapshot.empty()
-  snapshot.apply(vintage("spring", "photo", 1978, [("1", 10)]))
-  snapshot.apply(vintage("recent", "survey", 2010, [("1", 4)]))
-  snapshot.apply(vintage("old", "chart", 1934, [("1", 30)]))
-  snapshot.apply(vintage("fall", "photo", 1978, [("1", 9)]))
-  snapshot
+  snapshot_after([
+    vintage("spring", "photo", 1978, [("1", 10)]),
+    vintage("recent", "survey", 2010, [("1", 4)]),
+    vintage("old", "chart", 1934, [("1", 30)]),
+    vintage("fall", "photo", 1978, [("1", 9)]),
+  ])
 }
 
 fn vintages_in(year: Year) -> Text {

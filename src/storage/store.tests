@@ -1,47 +1,44 @@
 import system { FakeDisk }
-import model/records { BiasKey, BiasMeters }
+import model/records { BiasKey }
+import model/samples { biases, photo_bias, photo_on }
 
 with Fs, Disk, FileInfo, FileControl = FakeDisk.new()
 
 const count_path = "store/revisions.count"
 
-fn bias_of(meters: BiasMeters) -> Change {
-  :biases(Map.of_pairs([(BiasKey { source: "photo", transect: "1" }, meters)]))
-}
-
 test "revisions are numbered from 1, and read back in order" {
   expect read("store") fails Problem.no_revisions
-  expect record("store", bias_of(5)) == Receipt { revision: 1, is_new: true }
-  expect record("store", bias_of(6)) == Receipt { revision: 2, is_new: true }
-  expect read("store").changes == [bias_of(5), bias_of(6)]
+  expect record("store", photo_bias(5)) == Receipt { revision: 1, is_new: true }
+  expect record("store", photo_bias(6)) == Receipt { revision: 2, is_new: true }
+  expect read("store").changes == [photo_bias(5), photo_bias(6)]
 }
 
 test "a repeat records nothing, but going back to an earlier value does" {
-  _ = record("store", bias_of(5))
-  expect record("store", bias_of(5)) == Receipt { revision: 1, is_new: false }
-  _ = record("store", bias_of(6))
-  expect record("store", bias_of(5)) == Receipt { revision: 3, is_new: true }
+  _ = record("store", photo_bias(5))
+  expect record("store", photo_bias(5)) == Receipt { revision: 1, is_new: false }
+  _ = record("store", photo_bias(6))
+  expect record("store", photo_bias(5)) == Receipt { revision: 3, is_new: true }
 }
 
 test "an acknowledged revision survives a power failure" {
-  _ = record("store", bias_of(5))
+  _ = record("store", photo_bias(5))
   Disk.restart(each(0..10))
-  expect read("store").changes == [bias_of(5)]
+  expect read("store").changes == [photo_bias(5)]
 }
 
 // If it were skipped, each later revision would take the number of the one before it.
 test "a record that isn't a change makes the store damaged" {
-  _ = record("store", bias_of(5))
+  _ = record("store", photo_bias(5))
   var log = wal.open_blocking("store", log_name, _ => true)
   log.append("not a change")
-  log.append(bytes.encode(bias_of(6)))
+  log.append(bytes.encode(photo_bias(6)))
   wal.ended(log)
   expect read("store") fails Problem.damaged(_)
-  expect record("store", bias_of(7)) fails Problem.damaged(_)
+  expect record("store", photo_bias(7)) fails Problem.damaged(_)
 }
 
 fn three_revisions() -> List<Change> {
-  changes: List<Change> = [bias_of(5), bias_of(6), bias_of(7)]
+  changes: List<Change> = [photo_bias(5), photo_bias(6), photo_bias(7)]
   for change in changes { _ = record("store", change) }
   changes
 }
@@ -75,13 +72,13 @@ test "a store that has lost either file of its log is damaged" {
   _ = three_revisions()
   io.remove(each("store/revisions.0", "store/revisions.1"))
   expect read("store") fails Problem.damaged(_)
-  expect record("store", bias_of(8)) fails Problem.damaged(_)
+  expect record("store", photo_bias(8)) fails Problem.damaged(_)
 }
 
 test "a power failure doesn't hide later damage to an acknowledged revision" {
   _ = three_revisions()
   Disk.restart(each(0..10))
-  at = Fs.files["store/revisions.0"].find_bytes(bytes.encode(bias_of(7)))
+  at = Fs.files["store/revisions.0"].find_bytes(bytes.encode(photo_bias(7)))
     else panic("the last revision is in the log")
   Fs.files["store/revisions.0"].truncate(at)
   expect read("store") fails Problem.damaged(_)
@@ -115,13 +112,13 @@ fn expect_no_number_is_reused(changes: [Change]) {
   before = copy Fs.files
   history = read("store") catch problem {
     expect problem is :damaged(_)
-    expect record("store", bias_of(99)) fails Problem.damaged(_)
+    expect record("store", photo_bias(99)) fails Problem.damaged(_)
     expect Fs.files == before
     return
   }
 
   expect history.changes[..] == changes
-  expect record("store", bias_of(99)) == Receipt { revision: changes.size + 1, is_new: true }
+  expect record("store", photo_bias(99)) == Receipt { revision: changes.size + 1, is_new: true }
 }
 
 // After a kill, the next writer moves the log to its other file.
@@ -129,10 +126,10 @@ fn used_store(was_killed: Bool) -> List<Change> {
   var changes = three_revisions()
   if was_killed {
     var log = wal.open_blocking("store", log_name, _ => true)
-    log.append(bytes.encode(bias_of(8)))
+    log.append(bytes.encode(photo_bias(8)))
     wal.ended(log)
-    _ = record("store", bias_of(9))
-    changes.append([bias_of(8), bias_of(9)])
+    _ = record("store", photo_bias(9))
+    changes.append([photo_bias(8), photo_bias(9)])
   }
 
   changes
@@ -169,8 +166,8 @@ test "no number is reused after a power failure and then harm to a file" {
 test "no number is reused after a load that outlived a disk error, and then harm to a file" {
   var changes = three_revisions()
   Fs.failing_changes = [each(0..40)]
-  _ = record("store", bias_of(8)) catch _ { return }
-  changes.push(bias_of(8))
+  _ = record("store", photo_bias(8)) catch _ { return }
+  changes.push(photo_bias(8))
   Fs.failing_changes = []
   files = store_files()
   harm(files[each(0..files.size)], each(Harm.all))
@@ -181,18 +178,8 @@ test "a store from before there were counts is read, and its next command gives 
   changes = three_revisions()
   _ = Fs.files.swap_remove(count_path)
   expect read("store").changes == changes
-  expect record("store", bias_of(7)) == Receipt { revision: 3, is_new: false }
+  expect record("store", photo_bias(7)) == Receipt { revision: 3, is_new: false }
   expect Fs.files[count_path] == "3\n".bytes
-}
-
-fn load_on(line: Name) -> Change {
-  :vintage(Vintage {
-    name: line,
-    source: "photo",
-    line,
-    year: 1978,
-    positions: Map.of_pairs([("1", 5)]),
-  })
 }
 
 // Cuts the log just where this change begins.
@@ -205,29 +192,29 @@ fn lose_from(change: Change) {
 }
 
 test "a refused load doesn't let a copy of a store from before there were counts pass for whole" {
-  changes = [load_on("wet-dry"), bias_of(5), bias_of(6)]
+  changes = [photo_on("wet-dry"), photo_bias(5), photo_bias(6)]
   for change in changes { _ = record("store", change) }
   harm(count_path, :removed)
-  expect record("store", load_on("dune")) fails Problem.biased_line(_, _)
+  expect record("store", photo_on("dune")) fails Problem.biased_line(_, _)
 
   harm("store/revisions.end", :removed)
-  lose_from(bias_of(6))
+  lose_from(photo_bias(6))
   expect read("store") fails Problem.damaged(_)
-  expect record("store", bias_of(7)) fails Problem.damaged(_)
+  expect record("store", photo_bias(7)) fails Problem.damaged(_)
 }
 
 test "even a refused command mends a count that an earlier version left at 0" {
-  for change in [load_on("wet-dry"), bias_of(5), bias_of(6)] { _ = record("store", change) }
+  for change in [photo_on("wet-dry"), photo_bias(5), photo_bias(6)] { _ = record("store", change) }
   Fs.files[count_path] = copy "0\n".bytes
-  expect record("store", load_on("dune")) fails Problem.biased_line(_, _)
+  expect record("store", photo_on("dune")) fails Problem.biased_line(_, _)
   expect Fs.files[count_path] == "3\n".bytes
 }
 
 test "a revision that was never acknowledged is on disk before it's counted" {
   changes = three_revisions()
-  kill_while_recording(bias_of(8))
+  kill_while_recording(photo_bias(8))
   harm(count_path, :removed)
-  _ = record_until(:power_cut, each(0..=40), bias_of(9))
+  _ = record_until(:power_cut, each(0..=40), photo_bias(9))
   expect read("store").changes[..3] == changes[..]
 }
 
@@ -235,11 +222,11 @@ test "a revision that was never acknowledged is on disk before it's counted" {
 test "a first revision that the disk refused isn't counted by the next command" {
   io.make_folders("store")
   save_count("store", 0)
-  kill_while_recording(bias_of(5))
+  kill_while_recording(photo_bias(5))
   Fs.failing_syncs = 1
   expect read("store") fails Problem.unavailable(_)
-  _ = record_until(:power_cut, each(0..=40), bias_of(6))
-  _ = record("store", bias_of(7))
+  _ = record_until(:power_cut, each(0..=40), photo_bias(6))
+  _ = record("store", photo_bias(7))
 }
 
 type Interruption = kill | power_cut | disk_error
@@ -288,13 +275,13 @@ fn copies_that_show_loss_of(change: Change) -> List<Text> {
 }
 
 test "no command makes a lost revision harder to detect, however it ends" {
-  _ = record("store", load_on("wet-dry"))
+  _ = record("store", photo_on("wet-dry"))
   last = used_store(each(false, true)).last() else panic("it has revisions")
-  if each(false, true) { kill_while_recording(bias_of(98)) }
+  if each(false, true) { kill_while_recording(photo_bias(98)) }
   if each(false, true) { harm(count_path, :removed) }
   before = copies_that_show_loss_of(last)
 
-  change = each(load_on("dune"), last, bias_of(99))
+  change = each(photo_on("dune"), last, photo_bias(99))
   changes = each(0..=40)
   was_interrupted = record_until(each(Interruption.all), changes, change)
   if changes == 40 { expect not was_interrupted }  // So no moment was left out.
@@ -308,7 +295,7 @@ test "a store with no count is damaged if its log was emptied" {
   _ = Fs.files.swap_remove(count_path)
   for name in log_files { harm("store/{name}", :emptied) }
   expect read("store") fails Problem.damaged(_)
-  expect record("store", bias_of(8)) fails Problem.damaged(_)
+  expect record("store", photo_bias(8)) fails Problem.damaged(_)
 }
 
 test "a query can run beside another, and changes no file" {
@@ -341,7 +328,7 @@ fn syncs_in_a_query() -> Int {
 // One that belongs to someone else couldn't be opened, and would stop the query.
 test "a query doesn't sync other files in the store's folder" {
   _ = three_revisions()
-  if each(false, true) { kill_while_recording(bias_of(8)) }
+  if each(false, true) { kill_while_recording(photo_bias(8)) }
   alone = syncs_in_a_query()
   Fs.files["store/notes"] = []
   expect syncs_in_a_query() == alone
@@ -349,8 +336,8 @@ test "a query doesn't sync other files in the store's folder" {
 
 test "a revision that a query has shown survives a power failure, though its writer was killed" {
   var changes = used_store(each(false, true))
-  kill_while_recording(bias_of(10))
-  changes.push(bias_of(10))
+  kill_while_recording(photo_bias(10))
+  changes.push(photo_bias(10))
   expect read("store").changes == changes
   Disk.restart(each(0..10))
   expect read("store").changes == changes
@@ -358,7 +345,7 @@ test "a revision that a query has shown survives a power failure, though its wri
 
 test "a query doesn't show a revision that it couldn't sync" {
   _ = three_revisions()
-  kill_while_recording(bias_of(8))
+  kill_while_recording(photo_bias(8))
   Fs.syncs_before_failure = each(0, 1)
   expect read("store") fails Problem.unavailable(_)
 }
@@ -367,9 +354,6 @@ test "a query doesn't show a revision that it couldn't sync" {
 type Tick = Int where 0 <= it <= 25
 data Arrival { is_query: Bool, tick: Tick }
 type Arrivals = List<Arrival> where it.size <= 6
-
-// Each command that records gives a transect of its own a bias, so a query shows which went first.
-fn key_of(command: Int) -> BiasKey { BiasKey { source: "chart", transect: "{command}" } }
 
 test "commands go in the order that they arrive, though queries go together" (arrivals: Arrivals) {
   _ = three_revisions()
@@ -383,11 +367,12 @@ test "commands go in the order that they arrive, though queries go together" (ar
   )
 }
 
+// Each command that records gives a transect of its own a bias, so a query shows which went first.
 fn arrive(arrivals: [Arrival], command: Int) {
   Arrival { is_query, tick } = arrivals[command]
   _ = tasks.sleep(10ms * tick)
   if not is_query {
-    _ = record("store", :biases(Map.of_pairs([(key_of(command), 1)])))
+    _ = record("store", biases([("chart", "{command}", 1)]))
     return
   }
 
@@ -395,7 +380,7 @@ fn arrive(arrivals: [Arrival], command: Int) {
   seen = read("store").current().biases
   for other, arrival in arrivals {
     if not arrival.is_query and arrival.tick != tick {
-      expect seen.has(key_of(other)) == (arrival.tick < tick)
+      expect seen.has(BiasKey { source: "chart", transect: "{other}" }) == (arrival.tick < tick)
     }
   }
 
