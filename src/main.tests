@@ -1,8 +1,8 @@
 // The tool as a whole. The tests of each subject are in scenes/.
 import server/scenarios { CommandResult, run_command, write_file }
 import ./scenes/tool {
-  expect_nothing_recorded, load_chart, load_photo, output_of, photo_keeps_its_line, refusal,
-  revise_biases, with_tool,
+  expect_nothing_recorded, load_chart, load_photo, output_of, photo_keeps_its_line,
+  positions_header, refusal, revise_biases, revise_rows, with_tool,
 }
 
 test "each load is a revision, unless it changes nothing" with scenarios {
@@ -17,6 +17,40 @@ test "each load is a revision, unless it changes nothing" with scenarios {
       2,vintage,air-1978,photo,wet-dry,1978,3
 
       """
+  })
+}
+
+test "files from several programs make one history" with scenarios {
+  with_tool(() => {
+    write_file("chart.csv", "\u{feff}transect,proxy_m\r\nT2,140.5\r\n\"N,1\",-3\r\nT1,130\r\n")
+    expect output_of(load_chart) == "recorded revision 1\n"
+    write_file("photo.csv", "transect,proxy_m,,\nT10,90,,\nT2,120.25,,\nT1,110,,")
+    expect output_of(load_photo) == "recorded revision 2\n"
+    revise_rows("photo,T10,4\nchart,T1,12\nphoto,T2,5\nchart,\"N,1\",2.999\n")
+    write_file("biases.csv", "bias_m,transect,source\n10.5,T1,chart\n-15e-1,T2,photo\n0,T2,chart\n")
+    expect output_of(revise_biases) == "recorded revision 4\n"
+    write_file("photo.csv", "transect,datum_m\nT2,118.750\nT10,94.000\n")
+    expect run_command("{load_photo} --distance-column datum_m")
+      == refusal("datum_m holds corrected distances; load the raw ones, as in proxy_m")
+
+    expect output_of("store biases") == """
+      as_of,source,transect,bias_m
+      4,chart,"N,1",2.999
+      4,chart,T1,10.500
+      4,chart,T2,0.000
+      4,photo,T2,-1.500
+      4,photo,T10,4.000
+
+      """
+    expect output_of("store positions --year 1977 --as-of 3") == """
+      {positions_header}
+      3,"N,1",corrected,1934,t-1934,chart,high-water,-3.000,2.999,-0.001
+      3,T1,corrected,1934,t-1934,chart,high-water,130.000,12.000,142.000
+      3,T2,uncorrected,1934,t-1934,chart,high-water,140.500,,
+      3,T10,unmapped,,,,,,,
+
+      """
+    expect run_command("store rates --as-of 5") == refusal("there's no revision 5; the latest is 4")
   })
 }
 

@@ -78,6 +78,22 @@ test "a file under its own headings is refused in its own words" with scenarios 
   })
 }
 
+test "a missing column's message lists the first three headings that weren't used" with scenarios {
+  (headings, listed): (Text, Text) = each(
+    ("transect,Distance, a ,proxy_m,", "' a ' or ''"),
+    ("a,b,c", "'a' or 'b' or 'c'"),
+    ("a,b,c,d", "'a' or 'b' or 'c' or some more"),
+    ("é".repeat(41), "'{"é".repeat(40)}'"),
+  )
+  with_tool(() => {
+    write_file("chart.csv", "{headings}\n")
+    expect_refused(
+      "{load_chart} {gis_columns}",
+      "chart.csv: TransectID: there's no column with this name (no field matches {listed}), on line 1",
+    )
+  })
+}
+
 test "a blank or padded heading, or one for both columns, is a wrong command line" with scenarios {
   (options, words) = each(
     ("--transect-column ''", "--transect-column"),

@@ -39,6 +39,12 @@ test "a vintage with one bad row records nothing" with scenarios {
     ("transect,proxy_m,note\n,,\n,,gap\n", "transect: can't be blank, on line 3"),
     ("transect,proxy_m\n , \n", "transect: can't be blank, on line 2"),
     ("transect,proxy_m, proxy_m\n1,5,6\n", " proxy_m: appears twice, on line 2"),
+    ("transect,proxy_m,note,note\n1,5,,\n", "two columns have the same name, on line 1"),
+
+    // Of several bad cells, the leftmost is named.
+    ("transect, transect,proxy_m\n,1,x\n", "transect: can't be blank, on line 2"),
+    ("transect, transect,proxy_m\n1,,x\n", " transect: appears twice, on line 2"),
+    ("proxy_m,transect\n1e13,\n", "proxy_m: must be -1000000000000 to 1000000000000, on line 2"),
   )
   with_tool(() => {
     write_file("chart.csv", contents)
@@ -128,6 +134,13 @@ test "a name with a no-break space refuses its file" with scenarios {
     _ = output_of(revise_first)
     write_file(file, contents)
     expect_refused(command_for(file), "{file}: {column}: can't hold a no-break space, on line 3")
+  })
+}
+
+test "a row may be longer than the csv package's usual limit of 1 MiB" with scenarios {
+  with_tool(() => {
+    write_file("chart.csv", "transect,proxy_m,note\n1,5,{"x".repeat(1 << 20)}\n")
+    expect output_of(load_chart) == "recorded revision 1\n"
   })
 }
 
