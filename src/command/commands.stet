@@ -11,6 +11,7 @@ import model/records { Change, Revision, StatedLine, Vintage, Year }
 import model/snapshot { Snapshot }
 import storage/store
 import ./input
+import ./own_columns
 import ./reports
 
 // Keeps shoreline vintages and their biases, and answers as of any revision.
@@ -162,7 +163,8 @@ pub fn run(options: Options) {
       record(folder, :vintage(Vintage { name, source, line, year, positions }))
     }
     :revise_biases(file) => {
-      (biases, stated) = read_csv(file, text => (input.biases(text), input.stated_lines(text)))
+      (biases, stated) =
+        read_csv(file, text => (input.biases(text), own_columns.stated_lines(text)))
       record(folder, :biases(biases), stated)
     }
     :positions(question) => {
@@ -196,10 +198,10 @@ spec fn is_asked_for(change: Change, stated: Set<StatedLine>, command: Command) 
         identical(vintage.positions, positions)
           and headings.transect == survey.transect_column
           and headings.distance == survey.distance_column
-          and input.is_all_from(text, vintage.source, vintage.line, vintage.year)
+          and own_columns.is_all_from(text, vintage.source, vintage.line, vintage.year)
       }
     (:revise_biases(_), :biases(biases)) => any input.biases(text) returned listed {
-      identical(biases, listed) and input.has_every_line_cell(stated, text)
+      identical(biases, listed) and own_columns.has_every_line_cell(stated, text)
     }
     else => false
   }

@@ -1,6 +1,7 @@
 // Reads the CSV files that an analyst loads. One bad row refuses the whole file.
 import csv
-import model/records { BiasKey, BiasMeters, Biases, Name, ProxyMeters, StatedLine, Year }
+import model/records { BiasKey, BiasMeters, Biases, Name, ProxyMeters, Year }
+import ./own_columns
 
 internal data Invalid { message: Text }
 
@@ -14,7 +15,7 @@ LineBreak is Shown {
 }
 
 // What's trimmed from each cell and heading.
-const padding = ascii_set(" \t")
+internal const padding = ascii_set(" \t")
 const trimmed = csv.RecordOptions { trim_cells: true }
 
 // The headings of the columns that hold a file's transects and its distances.
@@ -56,7 +57,7 @@ internal fn positions(
   line: Str,
   year: Year,
 ) -> Map<Name, ProxyMeters> {
-  claim if succeeds { is_all_from(text, source, line, year) }
+  claim if succeeds { own_columns.is_all_from(text, source, line, year) }
   claim if succeeds { result.size == lines_below_header(text) }
 
   // Every row is kept, and nothing else is.
@@ -81,10 +82,7 @@ internal fn positions(
     }
   }
 
-  check_own_columns(text, source, line, year) catch csv.ParseError(e) {
-    fail Invalid { message: "{e}" }
-  }
-
+  own_columns.check_vintage(text, source, line, year)
   for done, row in listed {
     invariant by_transect.size == done
     invariant every kept in listed[..done] { by_transect.get(kept.transect) == kept.proxy() }
@@ -121,70 +119,6 @@ internal fn biases(text: Str) -> Biases {
   }
 
   by_key
-}
-
-// Returns what a list of biases says in its line column, if it has one.
-internal fn stated_lines(text: Str) -> Set<StatedLine> {
-  claim if succeeds { has_every_line_cell(result, text) }
-
-  read_stated_lines(text) catch e { fail Invalid { message: "{e}" } }
-}
-
-fn read_stated_lines(text: Str) -> Set<StatedLine> {
-  claim if succeeds { has_every_line_cell(result, text) }
-
-  var reader = csv.reader(text, ','), stated = Set<StatedLine>()
-  names = read_header(edit reader)
-  if not names.any(name => name.trim_chars(padding) == "line") {
-    prove every at in 0..names.size { not is_headed(as_bytes(names)[at], "line") }
-    return stated
-  }
-
-  spec all_rows = csv.table_of(reader.remaining(), ',')
-  spec var done: List<List<List<u8>>> = []
-  while reader.next() {
-    invariant reader.separator_byte() == ',' and not reader.is_exact()
-    invariant all_rows == done + csv.table_of(reader.remaining(), ',')
-    invariant every row in done { has_line_cells(stated, as_bytes(names), row) }
-
-    add_line_cells(edit stated, names, reader.row)
-    spec done = done + [as_bytes(reader.row)]
-  }
-
-  stated
-}
-
-fn add_line_cells(edit stated: Set<StatedLine>, names: [Text], row: [Text]) {
-  claim every one in old stated { stated.has(one) }
-  claim has_line_cells(stated, as_bytes(names), as_bytes(row))
-
-  spec (headings, cells) = (as_bytes(names), as_bytes(row))
-  for source_at in 0..names.size {
-    invariant every done in 0..source_at {
-      every at in 0..names.size { has_pair(stated, headings, cells, done, at) }
-    }
-
-    source = name_under("source", names, row, source_at) else continue
-    spec before = stated
-    for line_at in 0..names.size {
-      invariant every one in before { stated.has(one) }
-      invariant every at in 0..line_at { has_pair(stated, headings, cells, source_at, at) }
-
-      line = name_under("line", names, row, line_at) else continue
-      stated.add(StatedLine { source, line })
-    }
-  }
-}
-
-// Returns none if the column has another heading, or if its cell is blank.
-fn name_under(heading: Str, names: [Text], row: [Text], column: Size) -> Name? {
-  claim match result {
-    some(name) => name == cell_under(heading, as_bytes(names), as_bytes(row), column)
-    none => cell_under(heading, as_bytes(names), as_bytes(row), column) == ""
-  }
-
-  if (try names.get(column)).trim_chars(padding) != heading { return none }
-  Name.of((try row.get(column)).trim_chars(padding))
 }
 
 fn PositionRow.proxy(self) -> ProxyMeters {
@@ -314,70 +248,7 @@ fn check_header<T: csv.Csv + Owned>(names: [Text], line: Int) {
   }
 }
 
-// If the file has a column headed source, line or year, each of its cells has to match or be blank.
-// This reads the text again, since a decoded row has only the chosen columns.
-fn check_own_columns(text: Str, source: Str, line: Str, year: Year) {
-  claim if succeeds { is_all_from(text, source, line, year) }
-
-  var reader = csv.reader(text, ',')
-  names = read_header(edit reader)
-  spec all_rows = table_in(text)
-
-  if not names.any(name => name.trim_chars(padding) is "source" | "line" | "year") { return }
-  while reader.next() {
-    invariant reader.separator_byte() == ',' and not reader.is_exact()
-
-    // If any row contradicts the options, one that's still to be read does.
-    invariant is_all_from(text, source, line, year)
-      or any row in csv.table_of(reader.remaining(), ',') {
-        all_rows.size > 0 and not is_row_from(all_rows[0], row, source, line, year)
-      }
-
-    check_own_cells(names, reader, source, line, year)
-  }
-}
-
-// Returns the first row that isn't blank, and leaves the reader at the row after it.
-fn read_header(edit reader: csv.Reader) -> List<Text> {
-  proved require reader.separator_byte() == ',' and not reader.is_exact()
-  claim reader.separator_byte() == ',' and not reader.is_exact()
-  claim if succeeds {
-    table = from_header(csv.table_of((old reader).remaining(), ','))
-    table.size == 0 or table == [as_bytes(result)] + csv.table_of(reader.remaining(), ',')
-  }
-
-  spec table = from_header(csv.table_of(reader.remaining(), ','))
-  while reader.next() {
-    invariant reader.separator_byte() == ',' and not reader.is_exact()
-    invariant table == from_header(csv.table_of(reader.remaining(), ','))
-
-    if reader.row.any(cell => not cell.is_empty()) { return reader.row }
-  }
-
-  []
-}
-
-fn check_own_cells(names: [Text], reader: csv.Reader, source: Str, line: Str, year: Year) {
-  claim if succeeds {
-    is_row_from(as_bytes(names), as_bytes(reader.row), source, line, year)
-  }
-
-  for column, name in names {
-    heading = name.trim_chars(padding)
-    cell = (reader.row.get(column) else break).trim_chars(padding)  // A blank row may be short.
-    if cell.is_empty() { continue }
-    option: Text = match heading {
-      "source" if cell != source => source
-      "line" if cell != line => line
-      "year" if cell.to_int() != year => "{year}"
-      else => continue
-    }
-
-    fail Invalid { message: "{heading}: doesn't match --{heading} {option}, on line {reader.line}" }
-  }
-}
-
-spec fn is_headed(name: [u8], heading: [u8]) -> Bool {
+internal spec fn is_headed(name: [u8], heading: [u8]) -> Bool {
   name.trim_chars(ascii_set(" \t")) == heading
 }
 
@@ -396,73 +267,3 @@ spec fn count_filled(lines: [Str]) -> Int { lines.count(line => not is_only_comm
 spec fn is_only_commas(line: [u8]) -> Bool {
   every cell in line.parts(',') { cell == "" or cell == "\"\"" }
 }
-
-// This CSV's header, and all the rows below it.
-spec fn table_in(text: [u8]) -> List<List<List<u8>>> {
-  from_header(csv.table_of(csv.without_bom(text, true), ','))
-}
-
-spec fn from_header(rows: [List<List<u8>>]) -> List<List<List<u8>>> {
-  if rows.size > 0 and every cell in rows[0] { cell == "" } { from_header(rows[1..]) } else { rows }
-}
-
-// No row of this CSV says that it has another source, line or year.
-internal spec fn is_all_from(text: [u8], source: [u8], line: [u8], year: Year) -> Bool {
-  rows = table_in(text)
-  every at in 1..rows.size { is_row_from(rows[0], rows[at], source, line, year) }
-}
-
-spec fn is_row_from(
-  headings: [List<u8>],
-  cells: [List<u8>],
-  source: [u8],
-  line: [u8],
-  year: Year,
-) -> Bool {
-  every column in 0..min(headings.size, cells.size) {
-    heading = headings[column].trim_chars(ascii_set(" \t"))
-    cell = cells[column].trim_chars(ascii_set(" \t"))
-    if cell != "" {
-      (if heading == "source" { cell == source })
-        and (if heading == "line" { cell == line })
-        and (if heading == "year" { parsed_int(cell) == year })
-    }
-  }
-}
-
-// Wherever a row of this CSV names a source and a line, that pair is among those stated.
-internal spec fn has_every_line_cell(stated: Set<StatedLine>, text: [u8]) -> Bool {
-  rows = table_in(text)
-  every at in 1..rows.size { has_line_cells(stated, rows[0], rows[at]) }
-}
-
-spec fn has_line_cells(stated: Set<StatedLine>, headings: [List<u8>], cells: [List<u8>]) -> Bool {
-  every source_at in 0..headings.size {
-    every line_at in 0..headings.size { has_pair(stated, headings, cells, source_at, line_at) }
-  }
-}
-
-spec fn has_pair(
-  stated: Set<StatedLine>,
-  headings: [List<u8>],
-  cells: [List<u8>],
-  source_at: Int,
-  line_at: Int,
-) -> Bool {
-  source = cell_under("source", headings, cells, source_at)
-  line = cell_under("line", headings, cells, line_at)
-  if source != "" and line != "" {
-    any one in stated { one.source == source and one.line == line }
-  }
-}
-
-// The trimmed cell in this column, or nothing if the column has another heading.
-spec fn cell_under(heading: [u8], headings: [List<u8>], cells: [List<u8>], column: Int) -> [u8] {
-  if 0 <= column < min(headings.size, cells.size) and is_headed(headings[column], heading) {
-    cells[column].trim_chars(ascii_set(" \t"))
-  } else {
-    ""
-  }
-}
-
-spec fn as_bytes(cells: [Text]) -> List<List<u8>> { cells.map(cell => cell.bytes) }
