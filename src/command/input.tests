@@ -67,8 +67,8 @@ table Heading | text: Str   | in_file: Str {
 fn Heading.shown(self) -> Text { @text.replace("\n", `\u{a}`) }
 
 // A row of numbers has a different one in each cell, so a cell from the wrong place is noticed.
-type Row = numbers | commas | with_word_under(Heading)
-type Rows = List<Row> where it.size <= 4
+type RowKind = numbers | commas | with_word_under(Heading)
+type Rows = List<RowKind> where it.size <= 4
 type Columns = List<Heading> where it.size <= 8
 
 test "a load reads just the chosen columns, or names the one that's missing or bad" (
@@ -110,7 +110,7 @@ test "a load reads just the chosen columns, or names the one that's missing or b
   expect read.map((name, meters) => ("{name}", Int(meters.units))) == expected
 }
 
-fn cell_in(row: Row, index: Int, column: Heading) -> Text {
+fn cell_in(row: RowKind, index: Int, column: Heading) -> Text {
   match row {
     :commas => ""
     :with_word_under(heading) if heading == column => "gap {index}"

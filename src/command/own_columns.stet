@@ -2,7 +2,8 @@
 // what is.
 import csv
 import model/records { Name, StatedLine, Year }
-import ./input { Invalid, is_headed, padding }
+import ./columns { is_headed, padding }
+import ./input { Invalid }
 
 // If a vintage's file has a column headed source, line or year, each of its cells has to match or
 // be blank.

@@ -81,6 +81,7 @@ test "a file under its own headings is refused in its own words" with scenarios 
 test "a missing column's message lists the first three headings that weren't used" with scenarios {
   (headings, listed): (Text, Text) = each(
     ("transect,Distance, a ,proxy_m,", "' a ' or ''"),
+    ("a\tb", `'a\u{9}b'`),
     ("a,b,c", "'a' or 'b' or 'c'"),
     ("a,b,c,d", "'a' or 'b' or 'c' or some more"),
     ("é".repeat(41), "'{"é".repeat(40)}'"),
