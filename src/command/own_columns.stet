@@ -1,14 +1,15 @@
 // Reads a file's own source, line and year columns, which aren't recorded, and mustn't contradict
-// what is.
+// what is. The text has to have passed `sheet.rows`, and sheet.stet says why it's read again here.
 import csv
 import model/records { Name, StatedLine, Year }
 import ./columns { is_headed, padding }
 import ./input { Invalid }
+import ./sheet { as_bytes, next_row, read_header, table_in }
 
 // If a vintage's file has a column headed source, line or year, each of its cells has to match or
 // be blank.
-internal fn check_vintage(text: Str, source: Str, line: Str, year: Year) {
-  claim if succeeds { is_all_from(text, source, line, year) }
+internal fn check_vintage(text: Str, source: Str, proxy_line: Str, year: Year) {
+  claim if succeeds { is_all_from(text, source, proxy_line, year) }
 
   var reader = csv.reader(text, ',')
   names = read_header(edit reader)
@@ -19,18 +20,18 @@ internal fn check_vintage(text: Str, source: Str, line: Str, year: Year) {
     invariant reader.separator_byte() == ',' and not reader.is_exact()
 
     // If any row contradicts the options, one that's still to be read does.
-    invariant is_all_from(text, source, line, year)
+    invariant is_all_from(text, source, proxy_line, year)
       or any row in csv.table_of(reader.remaining(), ',') {
-        all_rows.size > 0 and not is_row_from(all_rows[0], row, source, line, year)
+        all_rows.size > 0 and not is_row_from(all_rows[0], row, source, proxy_line, year)
       }
 
-    check_cells(names, reader, source, line, year)
+    check_cells(names, reader, source, proxy_line, year)
   }
 }
 
-fn check_cells(names: [Text], reader: csv.Reader, source: Str, line: Str, year: Year) {
+fn check_cells(names: [Text], reader: csv.Reader, source: Str, proxy_line: Str, year: Year) {
   claim if succeeds {
-    is_row_from(as_bytes(names), as_bytes(reader.row), source, line, year)
+    is_row_from(as_bytes(names), as_bytes(reader.row), source, proxy_line, year)
   }
 
   for column, name in names {
@@ -39,7 +40,7 @@ fn check_cells(names: [Text], reader: csv.Reader, source: Str, line: Str, year: 
     if cell.is_empty() { continue }
     option: Text = match heading {
       "source" if cell != source => source
-      "line" if cell != line => line
+      "line" if cell != proxy_line => proxy_line
       "year" if cell.to_int() != year => "{year}"
       else => continue
     }
@@ -89,8 +90,8 @@ fn add_line_cells(edit stated: Set<StatedLine>, names: [Text], row: [Text]) {
       invariant every one in before { stated.has(one) }
       invariant every at in 0..line_at { has_pair(stated, headings, cells, source_at, at) }
 
-      line = name_under("line", names, row, line_at) else continue
-      stated.add(StatedLine { source, line })
+      proxy_line = name_under("line", names, row, line_at) else continue
+      stated.add(StatedLine { source, line: proxy_line })
     }
   }
 }
@@ -106,50 +107,17 @@ fn name_under(heading: Str, names: [Text], row: [Text], column: Size) -> Name? {
   Name.of((try row.get(column)).trim_chars(padding))
 }
 
-// Returns the first row that isn't blank, and leaves the reader at the row after it.
-fn read_header(edit reader: csv.Reader) -> List<Text> {
-  proved require reader.separator_byte() == ',' and not reader.is_exact()
-  claim reader.separator_byte() == ',' and not reader.is_exact()
-  claim if succeeds {
-    table = from_header(csv.table_of((old reader).remaining(), ','))
-    table.size == 0 or table == [as_bytes(result)] + csv.table_of(reader.remaining(), ',')
-  }
-
-  spec table = from_header(csv.table_of(reader.remaining(), ','))
-  while next_row(edit reader) {
-    invariant reader.separator_byte() == ',' and not reader.is_exact()
-    invariant table == from_header(csv.table_of(reader.remaining(), ','))
-
-    if reader.row.any(cell => not cell.is_empty()) { return reader.row }
-  }
-
-  []
-}
-
-fn next_row(edit reader: csv.Reader) -> Bool {
-  reader.next() catch e { fail Invalid { message: "{e}" } }
-}
-
-// This CSV's header, and all the rows below it.
-spec fn table_in(text: [u8]) -> List<List<List<u8>>> {
-  from_header(csv.table_of(csv.without_bom(text, true), ','))
-}
-
-spec fn from_header(rows: [List<List<u8>>]) -> List<List<List<u8>>> {
-  if rows.size > 0 and every cell in rows[0] { cell == "" } { from_header(rows[1..]) } else { rows }
-}
-
 // No row of this CSV says that it has another source, line or year.
-internal spec fn is_all_from(text: [u8], source: [u8], line: [u8], year: Year) -> Bool {
+internal spec fn is_all_from(text: [u8], source: [u8], proxy_line: [u8], year: Year) -> Bool {
   rows = table_in(text)
-  every at in 1..rows.size { is_row_from(rows[0], rows[at], source, line, year) }
+  every at in 1..rows.size { is_row_from(rows[0], rows[at], source, proxy_line, year) }
 }
 
 spec fn is_row_from(
   headings: [List<u8>],
   cells: [List<u8>],
   source: [u8],
-  line: [u8],
+  proxy_line: [u8],
   year: Year,
 ) -> Bool {
   every column in 0..min(headings.size, cells.size) {
@@ -157,7 +125,7 @@ spec fn is_row_from(
     cell = cells[column].trim_chars(ascii_set(" \t"))
     if cell != "" {
       (if heading == "source" { cell == source })
-        and (if heading == "line" { cell == line })
+        and (if heading == "line" { cell == proxy_line })
         and (if heading == "year" { parsed_int(cell) == year })
     }
   }
@@ -183,9 +151,9 @@ spec fn has_pair(
   line_at: Int,
 ) -> Bool {
   source = cell_under("source", headings, cells, source_at)
-  line = cell_under("line", headings, cells, line_at)
-  if source != "" and line != "" {
-    any one in stated { one.source == source and one.line == line }
+  proxy_line = cell_under("line", headings, cells, line_at)
+  if source != "" and proxy_line != "" {
+    any one in stated { one.source == source and one.line == proxy_line }
   }
 }
 
@@ -197,5 +165,3 @@ spec fn cell_under(heading: [u8], headings: [List<u8>], cells: [List<u8>], colum
     ""
   }
 }
-
-spec fn as_bytes(cells: [Text]) -> List<List<u8>> { cells.map(cell => cell.bytes) }
