@@ -7,6 +7,7 @@ import system
 import correction/query
 import correction/rates { Scope }
 import model/history { History, is_state_after }
+import model/lines
 import model/records { Change, Revision, StatedLine, Vintage, Year }
 import model/snapshot { Snapshot }
 import storage/store
@@ -252,7 +253,13 @@ fn record(folder: Path, take change: Change, stated: Set<StatedLine> = Set()) {
     }
   }
 
-  receipt = store.record(folder, change, stated) catch problem { fail explain(problem) }
+  receipt = store.record(folder, change, stated) catch failure {
+    fail match failure {
+      store.Problem(problem) => explain(problem)
+      lines.Conflict(conflict) => Failure.refused(explain_conflict(conflict))
+    }
+  }
+
   outcome = if receipt.is_new { "recorded" } else { "unchanged at" }
   print(() => io.with_stdout(add => add("{outcome} revision {receipt.revision}\n")))
 }
@@ -281,18 +288,19 @@ fn print(write: fn() fails io.Error | Failure) {
 fn explain(problem: store.Problem) -> Failure {
   match problem {
     :no_revisions => :refused("nothing has been recorded in that store")
-    :other_line(source, line, vintage) => :refused(
-      "source {source} marks the {line} line in {vintage}; give another line its own source"
-    )
-    :biased_line(source, line) => :refused(
-      "source {source} has biases for the {line} line; use a new source name for another line"
-    )
-    :misstated_line(stated, line) => :refused(
-      "source {stated.source} marks the {line} line, so it can't take a bias for the {stated.line} line"
-    )
     :damaged(cause) => :trouble("the store is damaged: {cause}")
     :unavailable(cause) => :trouble("can't use the store: {cause}")
     :unconfirmed =>
       :trouble("the disk didn't confirm the revision, so it may not last; run the command again")
+  }
+}
+
+fn explain_conflict(conflict: lines.Conflict) -> Text {
+  match conflict {
+    :other_line(source, line, vintage) =>
+      "source {source} marks the {line} line in {vintage}; give another line its own source"
+    :biased_line(source, line) =>
+      "source {source} has biases for the {line} line; use a new source name for another line"
+    :misstated_line(stated, line) => "source {stated.source} marks the {line} line, so it can't take a bias for the {stated.line} line"
   }
 }

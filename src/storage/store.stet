@@ -16,8 +16,8 @@ import tasks
 import model/history {
   History, has_one_line_per_source, has_stated_lines, is_in_force, is_prefix, keeps_biased_lines,
 }
-import model/records { Change, Name, StatedLine, Vintage }
-import model/snapshot { Snapshot }
+import model/lines
+import model/records { Change, StatedLine }
 import server/wal
 import ./queue
 
@@ -33,9 +33,6 @@ pub data Receipt { revision: Size, is_new: Bool }
 
 pub type Problem =
   | no_revisions
-  | other_line(source: Name, line: Name, vintage: Name)  // The source marks that line already.
-  | biased_line(source: Name, line: Name)  // The source's biases are for that line.
-  | misstated_line(StatedLine, line: Name)  // The source marks that line, and not the stated one.
   | damaged(Text)
   | unavailable(Text)  // The files couldn't be used, and nothing was recorded.
   | unconfirmed        // The revision was written, but the disk didn't confirm it.
@@ -202,9 +199,9 @@ fn append(edit history: History, take change: Change, stated: Set<StatedLine>) -
     succeeds or wal.write failed _ or wal.wait_synced returned false
   }
 
-  check_stated_lines(stated, history)
+  lines.check_stated(stated, history)
   current = history.current()
-  if change is :vintage(vintage) { check_line(vintage, history, current) }
+  if change is :vintage(vintage) { lines.check_vintage(vintage, history, current) }
   is_new = not current.has(change)
   if is_new {
     _ = wal.write(bytes.encode(change)) catch e { fail Problem.unavailable("{e}") }
@@ -214,30 +211,6 @@ fn append(edit history: History, take change: Change, stated: Set<StatedLine>) -
   // A repeat waits too, since the run that wrote the change may have died before its sync.
   if not wal.wait_synced(wal.last_seq()) { fail Problem.unconfirmed }
   Receipt { revision: history.latest(), is_new }
-}
-
-// A source marks one line at a time, and once it has a bias, that line is for good.
-fn check_line(vintage: Vintage, history: History, current: Snapshot) {
-  if vintage.positions.is_empty() { return }
-  if history.line_of(vintage.source) is some(line)
-      and line != vintage.line
-      and current.has_bias_for(vintage.source) {
-    fail Problem.biased_line(vintage.source, line)
-  }
-
-  if current.conflict_with(vintage) is some(other) {
-    fail Problem.other_line(other.source, other.line, other.name)
-  }
-}
-
-fn check_stated_lines(stated: Set<StatedLine>, history: History) {
-  claim succeeds == has_stated_lines(history.changes, stated)
-
-  for one in stated {
-    if history.line_of(one.source) is some(line) and line != one.line {
-      fail Problem.misstated_line(one, line)
-    }
-  }
 }
 
 fn create_and_lock(folder: Path) -> io.Lock {

@@ -304,7 +304,7 @@ test "a refused load doesn't let a copy of a store from before there were counts
   changes = [photo_on("wet-dry"), photo_bias(5), photo_bias(6)]
   for change in changes { _ = record("store", change) }
   harm(count_path, :removed)
-  expect record("store", photo_on("dune")) fails Problem.biased_line(_, _)
+  expect record("store", photo_on("dune")) fails lines.Conflict.biased_line(_, _)
 
   harm(end_path, :removed)
   lose_from(photo_bias(6))
@@ -314,7 +314,7 @@ test "a refused load doesn't let a copy of a store from before there were counts
 test "even a refused command mends a count that an earlier version left at 0" {
   for change in [photo_on("wet-dry"), photo_bias(5), photo_bias(6)] { _ = record("store", change) }
   Fs.files[count_path] = copy "0\n".bytes
-  expect record("store", photo_on("dune")) fails Problem.biased_line(_, _)
+  expect record("store", photo_on("dune")) fails lines.Conflict.biased_line(_, _)
   expect Fs.files[count_path] == "3\n".bytes
 }
 
