@@ -8,7 +8,7 @@ import correction/query
 import correction/rates { Scope }
 import model/history { History, is_state_after }
 import model/lines
-import model/records { Change, Revision, StatedLine, Vintage, Year }
+import model/records { Request, Revision, Vintage, Year }
 import model/snapshot { Snapshot }
 import storage/store
 import ./input
@@ -81,16 +81,14 @@ pub type Failure =
 
 pub fn run(options: Options) {
   // Only a load or a list of biases records anything, and that's what it was given.
-  claim before store.record(_, change, stated) { is_asked_for(change, stated, options.command) }
+  claim before store.record(_, request) { is_asked_for(request, options.command) }
   claim store.record.calls.size <= 1
 
   // No name from a file is recorded with a no-break space, which would make it miss its bias.
-  claim before store.record(_, change, _) {
-    match change {
-      :vintage(vintage) => every transect, _ in vintage.positions {
-        not transect.contains("\u{a0}")
-      }
-      :biases(biases) => every key, _ in biases {
+  claim before store.record(_, request) {
+    match request {
+      :load(vintage) => every transect, _ in vintage.positions { not transect.contains("\u{a0}") }
+      :revise(biases, _) => every key, _ in biases {
         not key.source.contains("\u{a0}") and not key.transect.contains("\u{a0}")
       }
     }
@@ -161,12 +159,12 @@ pub fn run(options: Options) {
 
       headings = input.Headings { transect: transect_column, distance: distance_column }
       positions = read_csv(file, text => input.positions(text, headings, source, line, year))
-      record(folder, :vintage(Vintage { name, source, line, year, positions }))
+      record(folder, :load(Vintage { name, source, line, year, positions }))
     }
     :revise_biases(file) => {
       (biases, stated) =
         read_csv(file, text => (input.biases(text), own_columns.stated_lines(text)))
-      record(folder, :biases(biases), stated)
+      record(folder, :revise(biases, stated))
     }
     :positions(question) => {
       (revision, snapshot) = read_snapshot(folder, question.as_of)
@@ -189,9 +187,9 @@ pub fn run(options: Options) {
   }
 }
 
-spec fn is_asked_for(change: Change, stated: Set<StatedLine>, command: Command) -> Bool {
-  match (command, change) {
-    (:load(name, _, survey), :vintage(vintage)) => vintage.name == name
+spec fn is_asked_for(request: Request, command: Command) -> Bool {
+  match (command, request) {
+    (:load(name, _, survey), :load(vintage)) => vintage.name == name
       and vintage.source == survey.source
       and vintage.line == survey.line
       and vintage.year == survey.year
@@ -201,7 +199,7 @@ spec fn is_asked_for(change: Change, stated: Set<StatedLine>, command: Command) 
           and headings.distance == survey.distance_column
           and own_columns.is_all_from(text, vintage.source, vintage.line, vintage.year)
       }
-    (:revise_biases(_), :biases(biases)) => any input.biases(text) returned listed {
+    (:revise_biases(_), :revise(biases, stated)) => any input.biases(text) returned listed {
       identical(biases, listed) and own_columns.has_every_line_cell(stated, text)
     }
     else => false
@@ -239,11 +237,11 @@ fn read_csv<T: Owned>(file: cli.File, parse: fn(Str) -> T fails input.Invalid) -
   parse(text) catch e { fail Failure.refused("{file.text()}: {e.message}") }
 }
 
-fn record(folder: Path, take change: Change, stated: Set<StatedLine> = Set()) {
+fn record(folder: Path, request: Request) {
   // The store's own receipt is printed, and nothing is printed without one.
   claim before io.with_stdout(_) { store.record returned _ }
   claim if succeeds {
-    any store.record(_, _, _) returned receipt {
+    any store.record(_, _) returned receipt {
       io.printed()
         == if receipt.is_new {
           "recorded revision {receipt.revision}\n".bytes
@@ -253,7 +251,7 @@ fn record(folder: Path, take change: Change, stated: Set<StatedLine> = Set()) {
     }
   }
 
-  receipt = store.record(folder, change, stated) catch failure {
+  receipt = store.record(folder, request) catch failure {
     fail match failure {
       store.Problem(problem) => explain(problem)
       lines.Conflict(conflict) => Failure.refused(explain_conflict(conflict))

@@ -2,7 +2,7 @@
 pub module
 
 import ./history { History, has_stated_lines }
-import ./records { Name, StatedLine, Vintage }
+import ./records { Name, Request, StatedLine, Vintage }
 import ./snapshot { Snapshot }
 
 pub type Conflict =
@@ -34,4 +34,8 @@ pub fn check_stated(stated: Set<StatedLine>, history: History) fails Conflict {
       fail Conflict.misstated_line(one, line)
     }
   }
+}
+
+pub spec fn states_no_other_line(request: Request, history: History) -> Bool {
+  if request is :revise(_, stated) { has_stated_lines(history.changes, stated) }
 }

@@ -36,6 +36,25 @@ pub type Change = vintage(Vintage) | biases(Biases)
 
 pub Change is Bytes { is_saved = true }
 
+// What a command asks the store to record. Only its change is saved.
+pub type Request = load(Vintage) | revise(Biases, stated: Set<StatedLine>)
+
+pub fn Request.change(self) -> Change {
+  claim identical(result, change_in(self))
+
+  match self {
+    :load(vintage) => :vintage(vintage)
+    :revise(biases, _) => :biases(biases)
+  }
+}
+
+pub spec fn change_in(request: Request) -> Change {
+  match request {
+    :load(vintage) => :vintage(vintage)
+    :revise(biases, _) => :biases(biases)
+  }
+}
+
 pub proof fn a_change_reads_back(change: Change) {
   claim bytes.try_decode<Change>(bytes.encode(change)) == change
 }

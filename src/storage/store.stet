@@ -14,10 +14,10 @@ import io
 import system { Disk }
 import tasks
 import model/history {
-  History, has_one_line_per_source, has_stated_lines, is_in_force, is_prefix, keeps_biased_lines,
+  History, has_one_line_per_source, is_in_force, is_prefix, keeps_biased_lines,
 }
-import model/lines
-import model/records { Change, StatedLine }
+import model/lines { states_no_other_line }
+import model/records { Change, Request, change_in }
 import server/wal
 import ./queue
 
@@ -86,10 +86,9 @@ pub fn read(folder: Path) -> History {
   history
 }
 
-// Records the change as the next revision, and returns once that's on disk. It creates the store if
-// there is none. Repeating a change records nothing, so it's safe to try again after a crash.
-// `stated` has the lines that a list of biases says it's for.
-pub fn record(folder: Path, take change: Change, stated: Set<StatedLine> = Set()) -> Receipt {
+// Records the request as the next revision, and returns once that's on disk. It creates the store
+// if there is none. Repeating a change records nothing, so it's safe to try again after a crash.
+pub fn record(folder: Path, request: Request) -> Receipt {
   // Nothing is acknowledged unless the disk has confirmed it.
   claim if succeeds { last wal.wait_synced returned true }
   claim before wal.write(_) { wal.wait_synced never called }
@@ -119,16 +118,15 @@ pub fn record(folder: Path, take change: Change, stated: Set<StatedLine> = Set()
   // A revision is one record, which holds the change that was asked for.
   claim wal.write.calls.size <= 1
   claim if succeeds and result.is_new { wal.write returned _ }
-  claim before wal.write(record) { bytes.spells(record, change) }
+  claim before wal.write(record) { bytes.spells(record, change_in(request)) }
 
   // The change is judged against the whole log, and the receipt has the place of its last record.
   claim before replay(history, _) { history.changes.size == replay.calls.size }
-  claim before append(history, asked, checked) {
+  claim before append(history, asked) {
     history.changes.size == replay.calls.size
       and keeps_what_was_replayed(history)
       and has_all_acknowledged(history)
-      and identical(asked, change)
-      and identical(checked, stated)
+      and identical(asked, request)
   }
 
   claim if succeeds { last append returned receipt and receipt == result }
@@ -153,7 +151,7 @@ pub fn record(folder: Path, take change: Change, stated: Set<StatedLine> = Set()
     // The writer closes the log when it's canceled, and notes its length. A BlockingLog doesn't, so
     // it would take damage to the last revision for a torn write, and use that number again.
     tasks.cancel_when(
-      () => append(edit history, change, stated),
+      () => append(edit history, request),
       () => wal.run_writer(_ => false, _ => false),
     )
   }
@@ -162,46 +160,47 @@ pub fn record(folder: Path, take change: Change, stated: Set<StatedLine> = Set()
   receipt
 }
 
-fn append(edit history: History, take change: Change, stated: Set<StatedLine>) -> Receipt {
+fn append(edit history: History, request: Request) -> Receipt {
+  spec asked = change_in(request)
   claim if succeeds { wal.write.calls.size == Int(result.is_new) }
   claim if succeeds {
     result.revision == old history.changes.size + Int(result.is_new)
   }
 
   // A change is new unless it's in force already, and either way it's in force afterwards.
-  claim if succeeds {
-    result.is_new == not is_in_force(change, old history.changes)
-  }
+  claim if succeeds { result.is_new == not is_in_force(asked, old history.changes) }
 
-  claim if succeeds { is_in_force(change, history.changes[..result.revision]) }
+  claim if succeeds { is_in_force(asked, history.changes[..result.revision]) }
 
   // No record gives a source a second line.
   claim before wal.write(_) {
     if has_one_line_per_source(old history.changes) {
-      has_one_line_per_source(old history.changes + [change])
+      has_one_line_per_source(old history.changes + [asked])
     }
   }
 
   // Nor does any take a source off the line that its biases are for.
   claim before wal.write(_) {
-    keeps_biased_lines(old history.changes, old history.changes + [change])
+    keeps_biased_lines(old history.changes, old history.changes + [asked])
   }
 
   // Nothing is written, or called unchanged, if it's stated to be for a line that its source isn't
   // on.
-  claim before wal.write(_) { has_stated_lines(old history.changes, stated) }
-  claim if succeeds { has_stated_lines(old history.changes, stated) }
+  claim before wal.write(_) { states_no_other_line(request, old history) }
+  claim if succeeds { states_no_other_line(request, old history) }
 
   // Nothing else is refused unless the disk fails.
-  claim if has_one_line_per_source(old history.changes + [change])
-      and keeps_biased_lines(old history.changes, old history.changes + [change])
-      and has_stated_lines(old history.changes, stated) {
+  claim if has_one_line_per_source(old history.changes + [asked])
+      and keeps_biased_lines(old history.changes, old history.changes + [asked])
+      and states_no_other_line(request, old history) {
     succeeds or wal.write failed _ or wal.wait_synced returned false
   }
 
-  lines.check_stated(stated, history)
+  if request is :revise(_, stated) { lines.check_stated(stated, history) }
   current = history.current()
-  if change is :vintage(vintage) { lines.check_vintage(vintage, history, current) }
+  if request is :load(vintage) { lines.check_vintage(vintage, history, current) }
+
+  change = request.change()
   is_new = not current.has(change)
   if is_new {
     _ = wal.write(bytes.encode(change)) catch e { fail Problem.unavailable("{e}") }

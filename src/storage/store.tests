@@ -9,9 +9,16 @@ const end_path = "store/revisions.end"
 
 // Helpers that make a store, or interrupt a command.
 
+fn submit(change: Change) -> Receipt {
+  record("store", match change {
+    :vintage(vintage) => :load(vintage)
+    :biases(listed) => :revise(listed, Set())
+  })
+}
+
 fn three_revisions() -> List<Change> {
   changes: List<Change> = [photo_bias(5), photo_bias(6), photo_bias(7)]
-  for change in changes { _ = record("store", change) }
+  for change in changes { _ = submit(change) }
   changes
 }
 
@@ -22,7 +29,7 @@ fn used_store(was_killed: Bool) -> List<Change> {
     var log = wal.open_blocking("store", log_name, _ => true)
     log.append(bytes.encode(photo_bias(8)))
     wal.ended(log)
-    _ = record("store", photo_bias(9))
+    _ = submit(photo_bias(9))
     changes.append([photo_bias(8), photo_bias(9)])
   }
 
@@ -47,7 +54,7 @@ fn record_until(interruption: Interruption, changes: Size, change: Change) -> Bo
     :disk_error => Fs.failing_changes = [changes]
   }
 
-  _ = record("store", change) catch _ {}
+  _ = submit(change) catch _ {}
   was_reached = Fs.changes_tried - before > changes
   (Fs.snapshot_at, Fs.power_loss_after, Fs.failing_changes) = (-1, -1, [])
   match interruption {
@@ -96,7 +103,7 @@ fn lose_from(change: Change) {
 
 fn expect_damaged() {
   expect read("store") fails Problem.damaged(_)
-  expect record("store", photo_bias(99)) fails Problem.damaged(_)
+  expect submit(photo_bias(99)) fails Problem.damaged(_)
 }
 
 // Harmless damage, as to the log's padding, may go unreported. But no revision may be lost or
@@ -116,13 +123,13 @@ fn expect_no_number_is_reused(changes: [Change]) {
   before = copy Fs.files
   history = read("store") catch problem {
     expect problem is :damaged(_)
-    expect record("store", photo_bias(99)) fails Problem.damaged(_)
+    expect submit(photo_bias(99)) fails Problem.damaged(_)
     expect Fs.files == before
     return
   }
 
   expect history.changes[..] == changes
-  expect record("store", photo_bias(99)) == Receipt { revision: changes.size + 1, is_new: true }
+  expect submit(photo_bias(99)) == Receipt { revision: changes.size + 1, is_new: true }
 }
 
 // Returns the ways of copying the two notes for which a copy that lacks this change is refused.
@@ -163,7 +170,7 @@ fn arrive(arrivals: [Arrival], command: Int) {
   Arrival { is_query, tick } = arrivals[command]
   _ = tasks.sleep(10ms * tick)
   if not is_query {
-    _ = record("store", biases([("chart", "{command}", 1)]))
+    _ = submit(biases([("chart", "{command}", 1)]))
     return
   }
 
@@ -185,20 +192,20 @@ fn arrive(arrivals: [Arrival], command: Int) {
 
 test "revisions are numbered from 1, and read back in order" {
   expect read("store") fails Problem.no_revisions
-  expect record("store", photo_bias(5)) == Receipt { revision: 1, is_new: true }
-  expect record("store", photo_bias(6)) == Receipt { revision: 2, is_new: true }
+  expect submit(photo_bias(5)) == Receipt { revision: 1, is_new: true }
+  expect submit(photo_bias(6)) == Receipt { revision: 2, is_new: true }
   expect read("store").changes == [photo_bias(5), photo_bias(6)]
 }
 
 test "a repeat records nothing, but going back to an earlier value does" {
-  _ = record("store", photo_bias(5))
-  expect record("store", photo_bias(5)) == Receipt { revision: 1, is_new: false }
-  _ = record("store", photo_bias(6))
-  expect record("store", photo_bias(5)) == Receipt { revision: 3, is_new: true }
+  _ = submit(photo_bias(5))
+  expect submit(photo_bias(5)) == Receipt { revision: 1, is_new: false }
+  _ = submit(photo_bias(6))
+  expect submit(photo_bias(5)) == Receipt { revision: 3, is_new: true }
 }
 
 test "an acknowledged revision survives a power failure" {
-  _ = record("store", photo_bias(5))
+  _ = submit(photo_bias(5))
   Disk.restart(each(0..10))
   expect read("store").changes == [photo_bias(5)]
 }
@@ -207,7 +214,7 @@ test "an acknowledged revision survives a power failure" {
 
 // If it were skipped, each later revision would take the number of the one before it.
 test "a record that isn't a change makes the store damaged" {
-  _ = record("store", photo_bias(5))
+  _ = submit(photo_bias(5))
   var log = wal.open_blocking("store", log_name, _ => true)
   log.append("not a change")
   log.append(bytes.encode(photo_bias(6)))
@@ -275,7 +282,7 @@ test "no number is reused after a power failure and then harm to a file" {
 test "no number is reused after a load that outlived a disk error, and then harm to a file" {
   var changes = three_revisions()
   Fs.failing_changes = [each(0..40)]
-  _ = record("store", photo_bias(8)) catch _ { return }
+  _ = submit(photo_bias(8)) catch _ { return }
   changes.push(photo_bias(8))
   Fs.failing_changes = []
   files = store_files()
@@ -289,7 +296,7 @@ test "a store from before there were counts is read, and its next command gives 
   changes = three_revisions()
   harm(count_path, :removed)
   expect read("store").changes == changes
-  expect record("store", photo_bias(7)) == Receipt { revision: 3, is_new: false }
+  expect submit(photo_bias(7)) == Receipt { revision: 3, is_new: false }
   expect Fs.files[count_path] == "3\n".bytes
 }
 
@@ -302,9 +309,9 @@ test "a store with no count is damaged if its log was emptied" {
 
 test "a refused load doesn't let a copy of a store from before there were counts pass for whole" {
   changes = [photo_on("wet-dry"), photo_bias(5), photo_bias(6)]
-  for change in changes { _ = record("store", change) }
+  for change in changes { _ = submit(change) }
   harm(count_path, :removed)
-  expect record("store", photo_on("dune")) fails lines.Conflict.biased_line(_, _)
+  expect submit(photo_on("dune")) fails lines.Conflict.biased_line(_, _)
 
   harm(end_path, :removed)
   lose_from(photo_bias(6))
@@ -312,9 +319,9 @@ test "a refused load doesn't let a copy of a store from before there were counts
 }
 
 test "even a refused command mends a count that an earlier version left at 0" {
-  for change in [photo_on("wet-dry"), photo_bias(5), photo_bias(6)] { _ = record("store", change) }
+  for change in [photo_on("wet-dry"), photo_bias(5), photo_bias(6)] { _ = submit(change) }
   Fs.files[count_path] = copy "0\n".bytes
-  expect record("store", photo_on("dune")) fails lines.Conflict.biased_line(_, _)
+  expect submit(photo_on("dune")) fails lines.Conflict.biased_line(_, _)
   expect Fs.files[count_path] == "3\n".bytes
 }
 
@@ -334,11 +341,11 @@ test "a first revision that the disk refused isn't counted by the next command" 
   Fs.failing_syncs = 1
   expect read("store") fails Problem.unavailable(_)
   _ = record_until(:power_cut, each(0..=40), photo_bias(6))
-  _ = record("store", photo_bias(7))
+  _ = submit(photo_bias(7))
 }
 
 test "no command makes a lost revision harder to detect, however it ends" {
-  _ = record("store", photo_on("wet-dry"))
+  _ = submit(photo_on("wet-dry"))
   last = used_store(each(false, true)).last() else panic("it has revisions")
   if each(false, true) { kill_while_recording(photo_bias(98)) }
   if each(false, true) { harm(count_path, :removed) }
