@@ -2,11 +2,9 @@
 //
 // A record is written whole or not at all, so a revision is too. The log is never checkpointed,
 // since any past revision may be asked for.
-//
-// A log that has lost its end looks like a shorter log, and the note of its length that it keeps in
-// its .end file isn't synced. So the store keeps its own count of the revisions that it has
-// acknowledged, and refuses a log that has fewer.
 pub module
+
+part count
 
 import bytes
 import error
@@ -23,7 +21,6 @@ import ./queue
 
 const log_name = "revisions"
 const log_files: List<Text> = ["{log_name}.0", "{log_name}.1"]
-const count_name = "revisions.count"
 
 // The queue borrows a file of the log, since a new one would be added even to a damaged store.
 const queue_name = "{log_name}.0"
@@ -41,8 +38,8 @@ pub type Problem =
 pub fn read(folder: Path) -> History {
   // A revision that it returns was either acknowledged, or has now been synced.
   claim if succeeds {
-    any acknowledged_in(_) returned acknowledged {
-      result.changes.size <= acknowledged or io.sync.calls.size == log_files.size
+    any standing_of(_) returned standing {
+      result.changes.size <= acknowledged_by(standing) or io.sync.calls.size == log_files.size
     }
   }
 
@@ -51,14 +48,13 @@ pub fn read(folder: Path) -> History {
   // It only reads and locks, unless it has found a revision that may not be on disk yet.
   claim never uses files except [files.read, io.lock, Disk.lock, io.sync]
   claim before io.sync(_) {
-    any acknowledged_in(_) returned acknowledged { replay.calls.size > acknowledged }
+    any standing_of(_) returned standing { replay.calls.size > acknowledged_by(standing) }
   }
 
   // Revision r is the log's rth record, and no record is skipped.
   claim before replay(history, _) { history.changes.size == replay.calls.size }
   claim if succeeds { wal.read returned _ and replay never returned false }
-  claim if succeeds { result.changes.size <= replay.calls.size }
-  claim if succeeds { result.changes.size >= replay.calls.size }
+  claim if succeeds { result.changes.size == replay.calls.size }
   claim if succeeds { keeps_what_was_replayed(result) }
   claim if succeeds { has_all_acknowledged(result) }
 
@@ -66,20 +62,20 @@ pub fn read(folder: Path) -> History {
     fail if e.reason is :missing { Problem.no_revisions } else { Problem.unavailable("{e}") }
   }
 
-  acknowledged = acknowledged_in(folder)
+  standing = standing_of(folder)
   var history = History.empty()
   wal.read(folder, log_name, record => replay(edit history, record)) catch e {
     if e.cause is not :missing { fail problem_with_log(e) }
-    check_none_lost(0, acknowledged)
+    check_none_lost(0, standing)
     fail Problem.no_revisions
   }
 
-  check_none_lost(history.latest(), acknowledged)
+  check_none_lost(history.latest(), standing)
   if history.latest() == 0 { fail Problem.no_revisions }
 
   // A writer that was killed may have left a record that isn't on disk yet. If a query saw it and
   // then the power failed, its revision number would go to some other change.
-  if history.latest() > acknowledged {
+  if history.latest() > standing.acknowledged() {
     sync_log(folder) catch e { fail Problem.unavailable("{e}") }
   }
 
@@ -98,7 +94,7 @@ pub fn record(folder: Path, request: Request) -> Receipt {
   // The count never runs ahead of the disk or behind a receipt.
   claim before save_count(_, count) {
     last wal.wait_synced returned true
-      or (count == 0 and last was_ever_closed returned false and last acknowledged_in returned 0)
+      or (count == 0 and last standing_of returned :new)
       or (sync_log returned _ and last count_records returned found and count == found)
   }
 
@@ -108,8 +104,8 @@ pub fn record(folder: Path, request: Request) -> Receipt {
 
   // Before a log that has been in use is opened, it has a count above 0, or is counted in full.
   claim before wal.open(_, _, _) {
-    (last acknowledged_in returned acknowledged and acknowledged > 0)
-      or last was_ever_closed returned false
+    (last standing_of returned :counted(acknowledged) and acknowledged > 0)
+      or last standing_of returned :new
       or (last count_records returned found
         and last save_count(_, count) returned _
         and count == found)
@@ -122,30 +118,29 @@ pub fn record(folder: Path, request: Request) -> Receipt {
 
   // The change is judged against the whole log, and the receipt has the place of its last record.
   claim before replay(history, _) { history.changes.size == replay.calls.size }
-  claim before append(history, asked) {
-    history.changes.size == replay.calls.size
-      and keeps_what_was_replayed(history)
-      and has_all_acknowledged(history)
-      and identical(asked, request)
-  }
-
+  claim before append(history, _) { history.changes.size == replay.calls.size }
+  claim before append(history, _) { keeps_what_was_replayed(history) }
+  claim before append(history, _) { has_all_acknowledged(history) }
+  claim before append(_, asked) { identical(asked, request) }
   claim if succeeds { last append returned receipt and receipt == result }
   claim if succeeds { result.revision == replay.calls.size + wal.write.calls.size }
   claim if succeeds { wal.write.calls.size == Int(result.is_new) }
 
   _lock = create_and_lock(folder) catch e { fail Problem.unavailable("{e}") }
-  acknowledged = acknowledged_in(folder)
+  standing = standing_of(folder)
 
   // Opening the log cuts off what it can't read, so a damaged one has to be refused before that.
   found = count_records(folder)
-  check_none_lost(found, acknowledged)
-  start_count(folder, acknowledged, found) catch e { fail Problem.unavailable("{e}") }
+  check_none_lost(found, standing)
+  start_count(folder, standing, found) catch e { fail Problem.unavailable("{e}") }
   var history = History.empty()
   var log = wal.open(folder, log_name, record => replay(edit history, record)) catch e {
     fail problem_with_log(e)
   }
 
-  check_none_lost(history.latest(), acknowledged)
+  // Opening read the files again, and nothing proves that it found the same records. The receipt's
+  // number comes from this history, so it's checked too.
+  check_none_lost(history.latest(), standing)
   log.disable_checkpoints()
   receipt = with wal.Wal = edit log {
     // The writer closes the log when it's canceled, and notes its length. A BlockingLog doesn't, so
@@ -169,7 +164,6 @@ fn append(edit history: History, request: Request) -> Receipt {
 
   // A change is new unless it's in force already, and either way it's in force afterwards.
   claim if succeeds { result.is_new == not is_in_force(asked, old history.changes) }
-
   claim if succeeds { is_in_force(asked, history.changes[..result.revision]) }
 
   // No record gives a source a second line.
@@ -217,71 +211,6 @@ fn create_and_lock(folder: Path) -> io.Lock {
   queue.lock_to_record(folder, "{folder}/{queue_name}")
 }
 
-// Returns how many revisions the log has to have, as far as the folder shows.
-fn acknowledged_in(folder: Path) -> Size {
-  {
-    has_end = was_ever_closed(folder)
-    if has_end { check_used_log(folder) }
-    if io.exists("{folder}/{count_name}") { return read_count(folder) }
-
-    // The count is made before the log. A store from before there were counts has the .end file.
-    if not has_end and log_files.any(name => io.exists("{folder}/{name}")) {
-      fail Problem.damaged("{count_name} is missing")
-    }
-
-    0
-  } catch io.Error(e) {
-    fail Problem.unavailable("{e}")
-  }
-}
-
-// The log takes missing or empty files to mean a new store, even if its .end file is there.
-fn check_used_log(folder: Path) {
-  var size = 0
-  for name in log_files {
-    size += (io.stat("{folder}/{name}") else fail Problem.damaged("{name} is missing")).size
-  }
-
-  if size == 0 { fail Problem.damaged("its log is empty") }
-}
-
-fn read_count(folder: Path) -> Size {
-  parse_count(io.read("{folder}/{count_name}"))
-    else fail Problem.damaged("{count_name} doesn't hold a number")
-}
-
-// The line's end shows that no digit was cut off.
-fn parse_count(line: [u8]) -> Size? {
-  digits = try line.strip_suffix("\n")
-  Size.of(try digits.parse_digits(10))
-}
-
-// An earlier version may have acknowledged all that's in the log, and left no count or a count
-// of 0.
-fn start_count(folder: Path, acknowledged: Size, found: Size) {
-  claim before save_count(_, count) { count == 0 or (count == found and sync_log returned _) }
-  claim if succeeds and acknowledged == 0 {
-    last was_ever_closed returned false or (last save_count(_, count) returned _ and count == found)
-  }
-
-  if acknowledged > 0 { return }
-  if was_ever_closed(folder) {
-    sync_log(folder)
-    save_count(folder, found)
-  } else {
-    // It's a new store, and a record of a first load that was killed may never reach the disk.
-    save_count(folder, 0)
-  }
-}
-
-fn was_ever_closed(folder: Path) -> Bool { io.exists("{folder}/{log_name}.end") }
-
-// It's private like the log, and later saves keep whatever mode its owner gives it.
-fn save_count(folder: Path, count: Size) {
-  path: Path = "{folder}/{count_name}"
-  if io.exists(path) { io.save(path, "{count}\n") } else { io.save_private(path, "{count}\n") }
-}
-
 fn sync_log(folder: Path) {
   claim if succeeds {
     io.sync.calls.size == log_files.size and io.sync never failed _
@@ -300,18 +229,6 @@ fn count_records(folder: Path) -> Size {
   }
 
   count
-}
-
-fn check_none_lost(found: Size, acknowledged: Size) {
-  claim succeeds == (found >= acknowledged)
-
-  if found < acknowledged {
-    fail Problem.damaged("it has {found} of the {acknowledged} revisions that were acknowledged")
-  }
-}
-
-spec fn has_all_acknowledged(history: History) -> Bool {
-  any acknowledged_in(_) returned acknowledged { history.changes.size >= acknowledged }
 }
 
 // Each record that was replayed is still in the place where `replay` put it.
