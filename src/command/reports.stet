@@ -1,4 +1,6 @@
 // Prints answers as CSV, a few rows at a time.
+part proofs/reports
+
 import csv
 import io
 import correction/datum { Position }
@@ -33,48 +35,44 @@ internal fn biases(as_of: Revision, in_force: Biases) {
 }
 
 internal fn positions(as_of: Revision, by_transect: Map<Str, List<Position>>) {
-  // It prints the header, and then each transect's rows once.
   claim if succeeds {
-    any transects: List<Str> {
-      is_permutation(transects, by_transect.keys()) and has_printed(as_of, transects, by_transect)
-    }
+    is_report(
+      io.printed(),
+      position_columns,
+      by_transect,
+      (transect, found) => position_rows(as_of, transect, found),
+    )
   }
 
-  print_transects(as_of, order.sorted(by_transect.keys(), order.key), by_transect)
+  print_by_transect(
+    position_columns,
+    by_transect,
+    (transect, found) => position_rows(as_of, transect, found),
+  )
 }
 
 internal fn rates(as_of: Revision, basis: Basis, by_transect: Map<Str, Rate>) {
-  // It prints the header, and then one row for each transect.
   claim if succeeds {
-    any transects: List<Str> {
-      is_permutation(transects, by_transect.keys())
-        and has_printed_rates(as_of, basis, transects, by_transect)
-    }
+    is_report(
+      io.printed(),
+      rate_columns,
+      by_transect,
+      (transect, rate) => rate_row(as_of, transect, basis, rate),
+    )
   }
 
-  print_rates(as_of, basis, order.sorted(by_transect.keys(), order.key), by_transect)
-}
-
-fn print_rates(as_of: Revision, basis: Basis, transects: [Str], by_transect: Map<Str, Rate>) {
-  proved require every transect in transects { by_transect.has(transect) }
-  claim if succeeds { has_printed_rates(as_of, basis, transects, by_transect) }
-
-  print_each(
-    row(rate_columns),
-    transects,
-    transect => rate_row(as_of, transect, basis, by_transect[transect]),
+  print_by_transect(
+    rate_columns,
+    by_transect,
+    (transect, rate) => rate_row(as_of, transect, basis, rate),
   )
 }
 
-fn print_transects(as_of: Revision, transects: [Str], by_transect: Map<Str, List<Position>>) {
-  proved require every transect in transects { by_transect.has(transect) }
-  claim if succeeds { has_printed(as_of, transects, by_transect) }
+fn print_by_transect<T>(columns: [Text], by_transect: Map<Str, T>, rows_of: fn(Str, T) -> Text) {
+  claim if succeeds { is_report(io.printed(), columns, by_transect, rows_of) }
 
-  print_each(
-    row(position_columns),
-    transects,
-    transect => transect_rows(as_of, transect, by_transect[transect]),
-  )
+  transects = order.sorted(by_transect.keys(), order.key)
+  print_each(row(columns), transects, transect => rows_of(transect, by_transect[transect]))
 }
 
 fn print_each<T>(header: Str, items: [T], rows_of: fn(T) -> Text) {
@@ -86,28 +84,6 @@ fn print_each<T>(header: Str, items: [T], rows_of: fn(T) -> Text) {
     add(header)
     for item in items { add(rows_of(item)) }
   })
-}
-
-spec fn has_printed(
-  as_of: Revision,
-  transects: [Str],
-  by_transect: Map<Str, List<Position>>,
-) -> Bool {
-  io.printed()
-    == row(position_columns).bytes
-      + transects.flat_map(transect => transect_rows(as_of, transect, by_transect[transect]).bytes)
-}
-
-spec fn has_printed_rates(
-  as_of: Revision,
-  basis: Basis,
-  transects: [Str],
-  by_transect: Map<Str, Rate>,
-) -> Bool {
-  io.printed()
-    == row(rate_columns).bytes + transects.flat_map(
-      transect => rate_row(as_of, transect, basis, by_transect[transect]).bytes
-    )
 }
 
 fn revision_row(revision: Int, change: Change) -> Text {
@@ -125,7 +101,7 @@ fn revision_row(revision: Int, change: Change) -> Text {
   })
 }
 
-fn transect_rows(as_of: Revision, transect: Str, found: [Position]) -> Text {
+fn position_rows(as_of: Revision, transect: Str, found: [Position]) -> Text {
   // Each position has one row, and a transect is only called unmapped if it has none.
   claim if found.is_empty() {
     result == unmapped_row(as_of, transect)
@@ -222,105 +198,3 @@ fn row(cells: [Text]) -> Text {
   writer.write_row(cells)
   writer.take_text()
 }
-
-proof fn a_row_reads_back(cells: [Text]) {
-  require cells.size > 0
-
-  claim reads_as(csv.format_row(cells, cells.size, ',') + "\n", cells)
-
-  line = csv.format_row(cells, cells.size, ',') + "\n"
-  prove every rest: List<u8> {
-    csv.is_next_row(cells, line + rest, ',', true)
-      and csv.after_records(line + rest, ',', true, 1) == rest
-  } by {
-    csv.row_round_trip(cells, ',', "\n", rest, true)
-  }
-}
-
-// Whatever follows this text, a CSV reader finds a row with just these cells, and then the rest.
-spec fn reads_as(text: [u8], cells: [Text]) -> Bool {
-  every rest: List<u8> {
-    csv.is_next_row(cells, text + rest, ',', true)
-      and csv.after_records(text + rest, ',', true, 1) == rest
-  }
-}
-
-// A position is called corrected, and has a datum_m, just if it has a bias.
-spec fn shows_position(cells: [Text], as_of: Revision, position: Position) -> Bool {
-  seen = position.observed
-  cells.size == position_columns.size
-    and cell(cells, "as_of") == signed_decimal(as_of)
-    and cell(cells, "transect") == seen.transect
-    and cell(cells, "year") == signed_decimal(seen.year)
-    and cell(cells, "vintage") == seen.vintage
-    and cell(cells, "source") == seen.source
-    and cell(cells, "line") == seen.line
-    and cell(cells, "proxy_m") == in_meters(seen.proxy.units)
-    and match position.correction {
-      some(applied) => cell(cells, "status") == "corrected"
-        and cell(cells, "bias_m") == in_meters(applied.bias.units)
-        and cell(cells, "datum_m") == in_meters(seen.proxy.units + applied.bias.units)
-      none => cell(cells, "status") == "uncorrected"
-        and cell(cells, "bias_m") == ""
-        and cell(cells, "datum_m") == ""
-    }
-}
-
-spec fn shows_unmapped(cells: [Text], as_of: Revision, transect: Str) -> Bool {
-  cells.size == position_columns.size
-    and cell(cells, "as_of") == signed_decimal(as_of)
-    and cell(cells, "transect") == transect
-    and cell(cells, "status") == "unmapped"
-    and every column in position_columns {
-      column is "as_of" | "transect" | "status" or cell(cells, column) == ""
-    }
-}
-
-spec fn shows_rate(
-  cells: [Text],
-  as_of: Revision,
-  transect: Str,
-  basis: Basis,
-  rate: Rate,
-) -> Bool {
-  opaque  // The proof of print_each gets lost if it looks in here.
-  cells.size == rate_columns.size
-    and rate_cell(cells, "as_of") == signed_decimal(as_of)
-    and rate_cell(cells, "transect") == transect
-    and match basis {
-      :datum => rate_cell(cells, "basis") == "datum" and rate_cell(cells, "line") == ""
-      :proxy(line) => rate_cell(cells, "basis") == "proxy" and rate_cell(cells, "line") == line
-    }
-    and rate_cell(cells, "used") == signed_decimal(rate.used)
-    and rate_cell(cells, "left_out") == signed_decimal(rate.left_out)
-    and rate_cell(cells, "first_year") == year_or_blank(rate.first_year)
-    and rate_cell(cells, "last_year") == year_or_blank(rate.last_year)
-    and rate_cell(cells, "net_m") == figure_or_blank(rate.trend?.net)
-    and rate_cell(cells, "end_point_m_yr") == figure_or_blank(rate.trend?.end_point)
-    and rate_cell(cells, "regression_m_yr") == figure_or_blank(rate.trend?.regression)
-    and rate_cell(cells, "std_error_m_yr") == figure_or_blank(rate.trend?.std_error)
-    and rate_cell(cells, "r2") == figure_or_blank(rate.trend?.r2)
-}
-
-spec fn rate_cell(cells: [Text], column: Str) -> [u8]? {
-  at = try rate_columns.find_where(heading => heading == column)
-  (try cells.get(at)).bytes
-}
-
-spec fn year_or_blank(year: Year?) -> [u8] {
-  known = year else return []
-  signed_decimal(known)
-}
-
-spec fn figure_or_blank(figure: Figure?) -> [u8] {
-  known = figure else return []
-  fixed_point_text(known.units, 3)
-}
-
-// Returns the cell that's under this heading.
-spec fn cell(cells: [Text], column: Str) -> [u8]? {
-  at = try position_columns.find_where(heading => heading == column)
-  (try cells.get(at)).bytes
-}
-
-spec fn in_meters(millimeters: Int) -> [u8] { fixed_point_text(millimeters, 3) }
