@@ -63,7 +63,8 @@ internal fn find(choices: [Choice], headings: [Text], line_number: Size) -> List
     choice = choices.first_where(one => one.heading == heading.trim_chars(padding)) else continue
     is_repeat = found.any(column => column.field == choice.field)
 
-    // Headings that differ only in padding get this far. Under a usual one, each row is refused.
+    // Only headings that differ in their padding can repeat here. A usual one refuses each row, and
+    // any other refuses the file at once, with a message that always names line 1.
     is_usual = choice.heading == choice.usual
     if is_repeat and not is_usual {
       fail Invalid { message: "{csv.ParseError { line: 1, kind: :duplicate_column }}" }

@@ -13,9 +13,15 @@ type Standing =
   | uncounted      // An earlier version may have acknowledged all that's in the log.
   | counted(Size)  // It's whole if its log has that many revisions.
 
+// The first of these that fits decides. A counted store may still turn out to have lost revisions.
+// - It's damaged if it has the .end file and its log is missing or empty, or if its count is
+//   garbled.
+// - It's counted if its count is above 0.
+// - It's uncounted if it has the .end file.
+// - It's damaged if it has a log and no count, as a copy that stopped early would.
+// - Otherwise it's new.
 fn standing_of(folder: Path) -> Standing {
-  // A store that has been in use is never taken for a new one, and a count above 0 is never
-  // ignored.
+  // A store that was ever closed is never taken for a new one, and no count above 0 is ignored.
   claim if succeeds {
     match result {
       :new => (last was_ever_closed returned false) and has_no_count()
@@ -30,8 +36,6 @@ fn standing_of(folder: Path) -> Standing {
     match read_count(folder) {
       some(count) if count > 0 => :counted(count)
       _ if has_end => :uncounted
-
-      // This can't be told from a copy that stopped before it came to the count.
       none if has_log(folder) => fail Problem.damaged("{count_name} is missing")
       else => :new
     }
