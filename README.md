@@ -196,8 +196,8 @@ These things are proved for every input, though no proof rules out a panic or ru
 - **Files.** A recorded file gives one position or bias for each line below its header, other than those
   that are empty or have only commas. All that was read is recorded, and nothing else, under the name,
   source, line and year that were given. No row's `source`, `line` or `year` cell contradicts its vintage,
-  and no `line` cell in a list of biases contradicts its source's line. No name from a file has a no-break
-  space, and `--distance-column datum_m` records nothing.
+  and no `line` cell in a list of biases contradicts its source's line. No transect or source that's
+  recorded from a file has a no-break space, and `--distance-column datum_m` records nothing.
 - **Lines.** No load gives a source positions on two lines at once, or moves a source that has a bias off
   its line. Once the log is open, only the rules about lines or a failing disk can refuse a change.
 - **The store.** A change is written as one record that reads back the same, unless it's all in force already.
@@ -223,7 +223,11 @@ The tests also compare every receipt and answer with a plain model of the rules,
 
 | Folder in src/ | Its job |
 |-|-|
-| model | Vintages, biases, and their state at each revision |
+| model | Vintages, biases, their state at each revision, and the rules about lines |
 | correction | Corrects positions, answers queries, and works out rates |
-| storage | The write-ahead log, and the queue for it. Only this layer may change files |
+| storage | The write-ahead log, its count of revisions, and the queue for it. Only this layer may change files |
 | command | The command line, and CSV in and out |
+| scenes | Tests of the whole program on a simulated machine, with a file for each subject |
+
+A module's own tests are beside it, and build their records with model/samples.tests. The scripts in test/
+try the built program.
